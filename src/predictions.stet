@@ -1,0 +1,105 @@
+// Reads a CSV file of predicted high and low waters.
+import csv
+import time
+import ./mistake { Mistake }
+import ./number { Number }
+
+const minutes_per_day = 24 * 60
+
+pub type Kind = high | low
+pub type MinuteOfDay = Int where 0 <= it < minutes_per_day
+pub type OffsetMinutes = Int where -minutes_per_day < it < minutes_per_day
+
+pub data Tide {
+  date: time.Date,
+  minute: MinuteOfDay,     // by the harbor's clocks
+  offset: OffsetMinutes?,  // how far those clocks are ahead of UTC, if the row says
+  kind: Kind,
+  height: Number,
+  line: Int,
+}
+
+// Returns the time by the harbor's clocks, as in "04:12".
+pub fn Tide.clock(self) -> Text { "{(@minute / 60).zero_pad(2)}:{(@minute % 60).zero_pad(2)}" }
+
+// Returns the tides in the order of their rows.
+pub fn read(text: Str) -> List<Tide> {
+  read_rows(text) catch csv.ParseError(e) {
+    fail Mistake { line: e.line, message: "{e.kind.message()}" }
+  }
+}
+
+fn read_rows(text: Str) -> List<Tide> {
+  var rows = csv.named_reader(text, ',')
+  rows.rename_columns(name => name.trim().lower_ascii())
+  for name in ["date", "time", "kind", "height"] {
+    if not rows.names.has(name) {
+      fail Mistake { line: none, message: "the first row doesn't name a `{name}` column" }
+    }
+  }
+
+  var tides = List<Tide>()
+  while rows.next() {
+    tide = read_tide(rows)
+    if tides.first() is some(first) and (first.offset is none) != (tide.offset is none) {
+      fail Mistake { line: tide.line, message: "give a UTC offset with every time, or with none" }
+    }
+
+    tides.push(tide)
+  }
+
+  tides
+}
+
+fn read_tide(rows: csv.Reader) -> Tide {
+  date = time.Date.parse(cell(rows, "date"))
+    else fail bad_cell(rows, "date", "a real date such as 2027-01-31")
+  (minute, offset) = parse_time(cell(rows, "time"))
+    else fail bad_cell(rows, "time", "a time such as 04:12 or 04:12+01:00")
+  kind =
+    parse_kind(cell(rows, "kind").lower_ascii()) else fail bad_cell(rows, "kind", "high or low")
+  height = Number.read(cell(rows, "height"))
+    else fail bad_cell(rows, "height", "a number with at most 12 digits and 6 decimals")
+
+  Tide { date, minute, offset, kind, height, line: rows.line }
+}
+
+fn cell(rows: csv.Reader, name: Str) -> Str {
+  from rows
+
+  (rows.get(name) else panic("the first row was checked for this column")).trim()
+}
+
+fn bad_cell(rows: csv.Reader, name: Str, expected: Str) -> Mistake {
+  Mistake {
+    line: rows.line,
+    message: "the {name} is `{cell(rows, name)}`, but should be {expected}",
+  }
+}
+
+table parse_kind(word: Str) -> Kind? {
+  "high" or "hw" or "h" => :high
+  "low" or "lw" or "l"  => :low
+  else                  => none
+}
+
+fn parse_time(text: [u8]) -> (MinuteOfDay, OffsetMinutes?)? {
+  minute = try parse_clock(try text.slice(0, 5))
+  suffix = text[5..]
+  if suffix.is_empty() { return (minute, none) }
+  if suffix == "Z".bytes { return (minute, 0) }
+
+  distance = try parse_clock(suffix[1..])
+  match suffix[0] {
+    '+' => (minute, distance)
+    '-' => (minute, -distance)
+    else => none
+  }
+}
+
+// Reads exactly HH:MM. A time with seconds is refused, since it would have to be rounded.
+fn parse_clock(text: [u8]) -> MinuteOfDay? {
+  if text.size != 5 { return none }
+  clock = try time.TimeOfDay.parse(text)
+  Int(clock.hour) * 60 + clock.minute
+}

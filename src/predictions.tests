@@ -1,0 +1,53 @@
+fn read_row(row: Str) -> Tide { read("date,time,kind,height\n{row}\n")[0] }
+
+fn refusal(text: Str) -> Text {
+  _ = read(text) catch e { return e.in_file("in") }
+  "accepted"
+}
+
+fn row_refusal(row: Str) -> Text { refusal("date,time,kind,height\n{row}\n") }
+
+test "a row gives a tide" {
+  tide = read_row("2028-02-29,04:12,low,-0.25")
+  expect "{tide.date} {tide.clock()}" == "2028-02-29 04:12"
+  expect tide.kind == :low and tide.height == -0.25 and tide.offset is none and tide.line == 2
+}
+
+test "a spreadsheet's export is read, with its columns in any order" {
+  tides = read("\u{feff}Height, Note,KIND,Time,Date\r\n 4.5 ,\"a, b\",HW,23:59,2027-01-01\r\n\r\n")
+  expect tides.map(tide => (tide.clock(), tide.kind, tide.height)) == [("23:59", :high, 4.5)]
+}
+
+test "each word for a kind" {
+  expect read_row("2027-01-01,00:00,{each("H", "hw", "High")},1").kind == :high
+  expect read_row("2027-01-01,00:00,{each("l", "LW", "low")},1").kind == :low
+}
+
+test "a time may have a UTC offset" {
+  expect read_row("2027-01-01,04:12Z,H,1").offset == 0
+  expect read_row("2027-01-01,04:12+05:45,H,1").offset == 345
+  expect read_row("2027-01-01,04:12-03:30,H,1").offset == -210
+  expect row_refusal("2027-01-01,04:12Z,H,1\n2027-01-01,10:12,L,1")
+    == "in:3: give a UTC offset with every time, or with none"
+}
+
+test "a bad time is refused" {
+  bad = each("", "4:12", "24:00", "04:60", "04:12:30", "0412", "04:12+1", "04:12 01:00", "04:1é")
+  expect row_refusal("2027-01-01,{bad},H,1")
+    == "in:2: the time is `{bad}`, but should be a time such as 04:12 or 04:12+01:00"
+}
+
+test "a bad height is refused" {
+  bad = each("", "4m", "NaN", "0.1234567", "99999999999999")
+  expect row_refusal("2027-01-01,04:12,H,{bad}").starts_with("in:2: the height is `{bad}`, but")
+}
+
+test "other mistakes are refused with their line" {
+  expect row_refusal("2027-02-29,04:12,H,1")
+    == "in:2: the date is `2027-02-29`, but should be a real date such as 2027-01-31"
+  expect row_refusal("2027-01-01,04:12,slack,1")
+    == "in:2: the kind is `slack`, but should be high or low"
+  expect row_refusal("2027-01-01,04:12,H,1\n2027-01-01,10:12,L").starts_with("in:3: ")
+  expect refusal("date,time,height\n") == "in: the first row doesn't name a `kind` column"
+  expect refusal("") == "in: the first row doesn't name a `date` column"
+}
