@@ -3,6 +3,7 @@ import cli
 import io
 import system
 import ./predictions
+import ./timetable { Timetable }
 
 // Lists tide predictions.
 data Options {
@@ -20,11 +21,11 @@ fn read_file(file: cli.File) -> Text {
 
 fn run(options: Options) {
   text = read_file(options.predictions)
-  tides = predictions.read(text) catch e {
+  timetable = Timetable(predictions.read(text)) catch e {
     fail Failure.refused(e.in_file(options.predictions.text()))
   }
 
-  lines = tides.map(tide => "{tide.date} {tide.clock()} {tide.kind}\n")
+  lines = timetable.tides.map(tide => "{tide.date} {tide.clock()} {tide.kind}\n")
   io.with_stdout(print => print(lines.join(""))) catch e {
     fail Failure.write_failed("the output is incomplete: {e}")
   }

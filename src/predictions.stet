@@ -22,6 +22,11 @@ pub data Tide {
 // Returns the time by the harbor's clocks, as in "04:12".
 pub fn Tide.clock(self) -> Text { "{(@minute / 60).zero_pad(2)}:{(@minute % 60).zero_pad(2)}" }
 
+// Returns the minutes since 1970. If the rows have no offsets, the harbor's clocks set the order.
+pub fn Tide.instant(self) -> Int {
+  Int(@date.day_number()) * minutes_per_day + @minute - (@offset else 0)
+}
+
 // Returns the tides in the order of their rows.
 pub fn read(text: Str) -> List<Tide> {
   read_rows(text) catch csv.ParseError(e) {

@@ -1,0 +1,74 @@
+// Puts tides in time order, and groups them into days and months.
+import ./mistake { Mistake }
+import ./predictions { Tide }
+import ./span { Span, tiles }
+
+// The days and the months are spans of `tides`.
+pub type Timetable {
+  pub readonly tides: List<Tide>,
+  pub readonly days: List<Span>,
+  pub readonly months: List<Span>,
+}
+  claim @tides.size > 0 and in_time_order(@tides)
+  claim tiles(@days, 0, @tides.size) and every day in @days { is_whole_day(day, @tides) }
+  claim tiles(@months, 0, @tides.size) and every month in @months { is_whole_month(month, @tides) }
+
+spec fn in_time_order(tides: [Tide]) -> Bool {
+  every later in 0..tides.size {
+    every earlier in 0..later { tides[earlier].instant() < tides[later].instant() }
+  }
+}
+
+// Says that the span holds all the tides of one date, and no others.
+spec fn is_whole_day(day: Span, tides: [Tide]) -> Bool {
+  day.end <= tides.size and every at in 0..tides.size {
+    (day.start <= at < day.end) == (tides[at].date == tides[day.start].date)
+  }
+}
+
+spec fn is_whole_month(month: Span, tides: [Tide]) -> Bool {
+  month.end <= tides.size and every at in 0..tides.size {
+    (month.start <= at < month.end)
+      == (tides[at].date.year_month() == tides[month.start].date.year_month())
+  }
+}
+
+pub fn Timetable.new(supplied: [Tide]) -> Timetable {
+  // No tide is lost, repeated or made up.
+  claim if succeeds { is_permutation(result.tides, supplied) }
+
+  if supplied.is_empty() { fail Mistake { line: none, message: "there are no tides" } }
+
+  var tides = copy supplied
+  tides.sort_by_int(tide => tide.instant())
+  check_order(tides)
+
+  days = span.runs(tides.map(day_key))
+  months = span.runs(tides.map(month_key))
+  Timetable { tides, days, months }
+}
+
+fn month_key(tide: Tide) -> Int { Int(tide.date.year) * 100 + tide.date.month }
+fn day_key(tide: Tide) -> Int { month_key(tide) * 100 + tide.date.day }
+
+// Refuses sorted tides that can't be printed both in time order and a day at a time.
+fn check_order(tides: [Tide]) {
+  for at in 1..tides.size {
+    earlier = tides[at - 1]
+    later = tides[at]
+    if later.instant() == earlier.instant() {
+      fail Mistake { line: later.line, message: "line {earlier.line} has a tide at the same time" }
+    }
+
+    if day_key(later) < day_key(earlier) {
+      fail Mistake {
+        line: later.line,
+        message: "by its UTC offset this tide follows line {earlier.line}, but its date is earlier",
+      }
+    }
+  }
+}
+
+// These take the position of a tide.
+pub fn Timetable.day_of(self, tide: Size) -> Span { span.holding(@days, tide) }
+pub fn Timetable.month_of(self, tide: Size) -> Span { span.holding(@months, tide) }
