@@ -8,3 +8,8 @@ pub data Mistake {
 pub fn Mistake.in_file(self, name: Str) -> Text {
   if @line is some(line) { "{name}:{line}: {@message}" } else { "{name}: {@message}" }
 }
+
+// A mistake that's been found by code that doesn't know which line it's working on.
+pub data Problem { message: Text }
+
+pub fn Problem.at(self, line: Int) -> Mistake { Mistake { line, message: @message } }

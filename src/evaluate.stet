@@ -1,0 +1,129 @@
+// Works out a formula's value at one spot in the booklet.
+import time
+import ./formula { Field, Formula, Operator, Value }
+import ./mistake { Problem }
+import ./number { Number }
+import ./paging { Place }
+import ./timetable { Timetable }
+
+const weekday_names: [Str; 7] = [
+  "Monday", "Tuesday", "Wednesday", "Thursday", "Friday", "Saturday", "Sunday",
+]
+
+// A band that has no single tide is given the first of its group, which it can't see.
+pub data Spot { tide: Size, page: Place? = none, column: Place? = none }
+
+fn Spot.its_page(self) -> Place { @page else panic("the layout's check lets no page in here") }
+
+fn Spot.its_column(self) -> Place {
+  @column else panic("the layout's check lets no column in here")
+}
+
+pub type Evaluator { timetable: read Timetable }
+
+pub fn Evaluator.new(timetable: Timetable) -> Evaluator { Evaluator { timetable } }
+
+// A test that's nothing doesn't hold.
+pub fn Evaluator.holds(edit self, condition: Formula, spot: Spot) -> Bool {
+  @value(condition, spot) is :truth(true)
+}
+
+pub fn Evaluator.value(edit self, formula: Formula, spot: Spot) -> Value {
+  match formula.node {
+    :constant(value) => value
+    :field(field) => @field(field, spot)
+    :negation(operand) => :truth(not @holds(operand, spot))
+    :binary(operator, left, right) => @binary(operator, left, right, spot)
+    :choice(condition, when_true, when_false) => if @holds(condition, spot) {
+      @value(when_true, spot)
+    } else {
+      @value(when_false, spot)
+    }
+  }
+}
+
+fn Evaluator.field(self, field: Field, spot: Spot) -> Value {
+  tide = @timetable.tides[spot.tide]
+  match field {
+    :time => :text(tide.clock())
+    :hour => whole(tide.minute / 60)
+    :minute => whole(tide.minute % 60)
+    :height => :number(tide.height)
+    :kind => :text(tide.kind.name)
+    :high => :truth(tide.kind == :high)
+    :low => :truth(tide.kind == :low)
+    :date => :text("{tide.date}")
+    :day => whole(tide.date.day)
+    :weekday => :text(weekday_names[tide.date.weekday() - 1])
+    :month => :text(time.month_names[tide.date.month - 1])
+    :month_number => whole(tide.date.month)
+    :year => whole(tide.date.year)
+    :column => whole(spot.its_column().number)
+    :page => whole(spot.its_page().number)
+  }
+}
+
+fn whole(number: Int) -> Value { :number(Number(number)) }
+
+fn Evaluator.binary(
+  edit self,
+  operator: Operator,
+  left: Formula,
+  right: Formula,
+  spot: Spot,
+) -> Value {
+  match operator {
+    :either => :truth(@holds(left, spot) or @holds(right, spot))
+    :both => :truth(@holds(left, spot) and @holds(right, spot))
+    :otherwise => {
+      first = @value(left, spot)
+      if first is :nothing { @value(right, spot) } else { first }
+    }
+    else => {
+      a = @value(left, spot)
+      b = @value(right, spot)
+      if operator.family == :arithmetic {
+        calculate(operator, a, b)
+      } else {
+        :truth(compare(operator, a, b))
+      }
+    }
+  }
+}
+
+fn compare(operator: Operator, a: Value, b: Value) -> Bool {
+  if a is :nothing or b is :nothing { return false }
+  match operator {
+    :equal => a == b
+    :unequal => a != b
+    :below => is_below(a, b)
+    :above => is_below(b, a)
+    :at_most => not is_below(b, a)
+    :at_least => not is_below(a, b)
+    else => panic("only a comparison comes here")
+  }
+}
+
+fn is_below(a: Value, b: Value) -> Bool {
+  if a is :text(x) and b is :text(y) { x < y } else { a.as_number() < b.as_number() }
+}
+
+fn calculate(operator: Operator, left: Value, right: Value) -> Value {
+  if left is :nothing or right is :nothing { return :nothing }
+  a = left.as_number()
+  b = right.as_number()
+  if b == 0 and operator is :over | :remainder { return :nothing }
+
+  answer: Number? = match operator {
+    :plus => a.checked_add(b)
+    :minus => a.checked_sub(b)
+    :times => a.mul(b, :half_up)
+    :over => Number.from_ratio(a.units, b.units, :half_up)
+    :remainder => Number.units(Int(i128(a.units) % b.units))
+    else => panic("only arithmetic comes here")
+  }
+
+  :number(answer else fail too_large())
+}
+
+fn too_large() -> Problem { Problem { message: "a number is too large" } }

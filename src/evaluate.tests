@@ -1,0 +1,97 @@
+import ./parser { Parser }
+import ./predictions
+import ./span { Span }
+
+const sample = """
+  date,time,kind,height
+  2027-01-30,04:05,high,4.25
+  2027-01-30,10:30,low,-0.1
+  2027-01-30,16:45,high,4.5
+  2027-01-31,05:00,high,4.5
+  2027-02-01,00:10,low,1
+  2027-02-01,06:20,high,3
+  """
+
+// Works out a formula for the first tide, in the second column of a page that has the first day.
+fn outcome(source: Str) -> Text {
+  timetable = Timetable(predictions.read(sample)) catch _ { panic("the sample is valid") }
+  days = Span { start: 0, end: 1 }
+  spot = Spot { tide: 0, page: Place { number: 7, days }, column: Place { number: 2, days } }
+  value = evaluated(source, timetable, spot) catch e { return "error: {e.message}" }
+  match value {
+    :number(number) => number.text().without_trailing_zeros()
+    :text(text) => text
+    :truth(truth) => "{truth}"
+    :nothing => "nothing"
+  }
+}
+
+fn evaluated(source: Str, timetable: Timetable, spot: Spot) -> Value {
+  var reader = Parser(), evaluator = Evaluator(timetable)
+  reader.begin(source)
+  parsed = reader.formula()
+  reader.finish()
+  evaluator.value(parsed, spot)
+}
+
+test "every field" {
+  expect Field.all.map(field => outcome(field.name)).join(" ")
+    == "04:05 4 5 4.25 high true false 2027-01-30 30 Saturday January 1 2027 2 7"
+}
+
+test "arithmetic is exact, and binds in the usual way" {
+  expect outcome("0.1 + 0.2 == 0.3") == "true"
+  expect outcome("1 + 2 * 3 - 4 - 5") == "-2"
+  expect outcome("(1 + 2) * -height") == "-12.75"
+  expect outcome("12 / 2 / 3") == "2"
+  expect outcome("2 / 3") == "0.666667"
+  expect outcome("-page % 2  # a comment") == "-1"
+  expect outcome("999999999999 * 999999999999") == "error: a number is too large"
+}
+
+test "each comparison, below, at and above a tie" {
+  (symbol, expected) = each(
+    ("<", "true false false"),
+    ("<=", "true true false"),
+    ("==", "false true false"),
+    ("!=", "true false true"),
+    (">=", "false true true"),
+    (">", "false false true"),
+  )
+  expect ["9", "10", "11"].map(n => outcome("{n} {symbol} 10")).join(" ") == expected
+  expect ["a", "b", "c"].map(s => outcome("\"{s}\" {symbol} \"b\"")).join(" ") == expected
+}
+
+test "tests and choices" {
+  expect outcome("high or low and low") == "true"
+  expect outcome("not height < 0 and low") == "false"
+  expect outcome(`if low then "L" else if hour < 12 then "am" else "pm"`) == "am"
+}
+
+test "nothing passes through arithmetic, fails every comparison, and can be replaced" {
+  expect outcome("if low then 1") == "nothing"
+  expect outcome("1 / 0 + 1") == "nothing" and outcome("1 % 0") == "nothing"
+  expect outcome("1 / 0 {each("==", "!=", "<", ">=")} 1") == "false"
+  expect outcome("1 / 0 otherwise 5") == "5" and outcome("4 otherwise 5") == "4"
+}
+
+test "a wrong formula is refused, even in a branch that isn't taken" {
+  expect outcome("if low then time + 1") == "error: `+` can't mix text with a number"
+  expect outcome("time + date") == "error: `+` takes a number, and not text"
+  expect outcome("1 and 2") == "error: `and` takes a test, and not a number"
+  expect outcome("not 1") == "error: `not` takes a test, and not a number"
+  expect outcome("high < low") == "error: `<` takes a number or text, and not a test"
+  expect outcome("if 1 then 2") == "error: `if` takes a test, and not a number"
+  expect outcome("if low then 1 else time") == "error: `if` can't mix a number with text"
+  expect outcome("hieght") == "error: nothing is named `hieght`"
+  expect outcome("(1") == "error: expected `)`, but found the end of the line"
+  expect outcome("1 +") == "error: expected a value, but found the end of the line"
+  expect outcome("1 = 2") == "error: expected the end of the line, but found `=`"
+  expect outcome("1.2.3").starts_with("error: `1.2.3` should be a number")
+}
+
+test "deep nesting is refused before the stack runs out" {
+  expect outcome("(".repeat(400) + "1" + ")".repeat(400)) == "1"
+  expect outcome(each("(", "-", "not ", "1 + ").repeat(100_000))
+    == "error: this is nested too deeply"
+}

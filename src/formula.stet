@@ -1,0 +1,155 @@
+// The expressions of the layout language. A Formula can only be built by the functions here, which
+// check its types, so that a wrong one is refused even if these predictions never reach it.
+import ./mistake { Problem }
+import ./number { Number }
+
+// This keeps the code that walks a formula well inside the stack.
+pub const max_nesting = 500
+
+pub table Type | phrase: Str {
+  number       | "a number"
+  text         | "text"
+  truth        | "a test"
+}
+
+// A value of any type may be nothing, as the lowest low water is on a day that has none.
+pub type Value = number(Number) | text(Text) | truth(Bool) | nothing
+
+pub fn Value.as_number(self) -> Number {
+  :number(number) = self else panic("the formula's types were checked")
+  number
+}
+
+// What a formula has to be given before it has a value. Each band gives only some of these.
+pub table Need | phrase: Str {
+  tide         | "a single tide"
+  day          | "a single day"
+  month        | "a single month"
+  column       | "the column"
+  page         | "the page"
+}
+
+pub table Field | yields: Type | need: Need {
+  time          | :text        | :tide
+  hour          | :number      | :tide
+  minute        | :number      | :tide
+  height        | :number      | :tide
+  kind          | :text        | :tide
+  high          | :truth       | :tide
+  low           | :truth       | :tide
+  date          | :text        | :day
+  day           | :number      | :day
+  weekday       | :text        | :day
+  month         | :text        | :month
+  month_number  | :number      | :month
+  year          | :number      | :month
+  column        | :number      | :column
+  page          | :number      | :page
+}
+
+pub type Family = fallback | logic | equality | order | arithmetic
+
+// A higher level binds more tightly. A symbol comes before any shorter one that it begins with.
+pub table Operator | symbol: Str | level: Int | family: Family {
+  otherwise        | "otherwise" | 1          | :fallback
+  either           | "or"        | 2          | :logic
+  both             | "and"       | 3          | :logic
+  equal            | "=="        | 4          | :equality
+  unequal          | "!="        | 4          | :equality
+  at_most          | "<="        | 4          | :order
+  at_least         | ">="        | 4          | :order
+  below            | "<"         | 4          | :order
+  above            | ">"         | 4          | :order
+  plus             | "+"         | 5          | :arithmetic
+  minus            | "-"         | 5          | :arithmetic
+  times            | "*"         | 6          | :arithmetic
+  over             | "/"         | 6          | :arithmetic
+  remainder        | "%"         | 6          | :arithmetic
+}
+
+pub type Node =
+  | constant(Value)
+  | field(Field)
+  | negation(Formula)
+  | binary(Operator, Formula, Formula)
+  | choice(condition: Formula, when_true: Formula, when_false: Formula)
+
+// Each need is kept with the name that brought it in, for messages.
+pub type Needs = Map<Need, Text>
+
+pub type Formula {
+  pub readonly node: Frozen<Node>,  // Each use of a `let` shares its node.
+  pub readonly yields: Type,
+  pub readonly needs: Needs = Map(),
+  depth: Int = 0,
+}
+
+fn leaf(take value: Value, yields: Type) -> Formula {
+  Formula { node: Frozen.of(:constant(value)), yields }
+}
+
+// Builds a formula that needs all that its parts do.
+fn branch(take node: Node, yields: Type, parts: [Formula]) -> Formula {
+  var needs: Needs = Map(), depth = 0
+  for part in parts {
+    for need, name in part.needs { _ = needs.get_or_insert(need, name) }
+    depth = max(depth, part.depth + 1)
+  }
+
+  if depth > max_nesting { fail too_deep() }
+  Formula { node: Frozen.of(node), yields, needs, depth }
+}
+
+pub fn too_deep() -> Problem { Problem { message: "this is nested too deeply" } }
+
+pub fn Formula.must_be(self, wanted: Type, user: Str) {
+  if @yields != wanted {
+    fail Problem { message: "`{user}` takes {wanted.phrase}, and not {@yields.phrase}" }
+  }
+}
+
+fn Formula.must_match(self, other: Formula, user: Str) {
+  if @yields != other.yields {
+    fail Problem { message: "`{user}` can't mix {@yields.phrase} with {other.yields.phrase}" }
+  }
+}
+
+pub fn of_number(value: Number) -> Formula { leaf(:number(value), :number) }
+pub fn of_text(value: Str) -> Formula { leaf(:text(value), :text) }
+
+pub fn of_field(field: Field) -> Formula {
+  var needs: Needs = Map()
+  needs[field.need] = field.name
+  Formula { node: Frozen.of(:field(field)), yields: field.yields, needs }
+}
+
+pub fn negation(operand: Formula) -> Formula {
+  operand.must_be(:truth, "not")
+  branch(:negation(operand), :truth, [operand])
+}
+
+pub fn binary(operator: Operator, left: Formula, right: Formula) -> Formula {
+  left.must_match(right, operator.symbol)
+  match operator.family {
+    :logic => left.must_be(:truth, operator.symbol)
+    :arithmetic => left.must_be(:number, operator.symbol)
+    :order => left.must_have_order(operator.symbol)
+    :fallback | :equality => {}
+  }
+
+  yields: Type = if operator.family is :equality | :order { :truth } else { left.yields }
+  branch(:binary(operator, left, right), yields, [left, right])
+}
+
+fn Formula.must_have_order(self, user: Str) {
+  if @yields == :truth {
+    fail Problem { message: "`{user}` takes a number or text, and not a test" }
+  }
+}
+
+pub fn choice(condition: Formula, when_true: Formula, when_false: Formula?) -> Formula {
+  condition.must_be(:truth, "if")
+  other = when_false else leaf(:nothing, when_true.yields)
+  when_true.must_match(other, "if")
+  branch(:choice(condition, when_true, other), when_true.yields, [condition, when_true, other])
+}

@@ -1,0 +1,112 @@
+// Reads the formulas on one line of a layout.
+import scan
+import ./formula { Field, Formula, Operator }
+import ./mistake { Problem }
+import ./number { Number }
+
+const name_bytes = ascii_set_where(c => c is 'a'..='z' | 'A'..='Z' | '0'..='9' | '_')
+const number_bytes = ascii_set("0123456789.")
+
+pub type Parser { input: scan.Scanner = scan.new("") }
+
+pub fn Parser.new() -> Parser { Parser {} }
+
+pub fn Parser.begin(edit self, line: Str) {
+  from line
+
+  @input = scan.new(line, scan.Comments { line: "#" })
+}
+
+// Consumes a word or a symbol if it comes next.
+pub fn Parser.eat(edit self, token: Str) -> Bool {
+  if name_bytes.has(token[0]) {
+    @input.eat_keyword(token, name_bytes)
+  } else {
+    @input.eat_token(token)
+  }
+}
+
+pub fn Parser.demand(edit self, token: Str) {
+  if not @eat(token) { fail @expected("`{token}`") }
+}
+
+pub fn Parser.finish(edit self) {
+  if @input.skip_to_token() is not none { fail @expected("the end of the line") }
+}
+
+pub fn Parser.expected(self, what: Str) -> Problem {
+  found = if @input.rest.words().first() is some(word) { "`{word}`" } else { "the end of the line" }
+  Problem { message: "expected {what}, but found {found}" }
+}
+
+pub fn Parser.formula(edit self) -> Formula {
+  @operation(1) catch TooDeep(_) { fail formula.too_deep() }
+}
+
+// Reads operands joined by operators of this level or higher, which group to the left.
+fn Parser.operation(edit self, level: Int) -> Formula {
+  max_depth formula.max_nesting
+
+  var left = @operand()
+  while @eat_operator(level) is some(operator) {
+    left = formula.binary(operator, left, @operation(operator.level + 1))
+  }
+
+  left
+}
+
+fn Parser.eat_operator(edit self, level: Int) -> Operator? {
+  for operator in Operator.all {
+    if operator.level >= level and @eat(operator.symbol) { return operator }
+  }
+
+  none
+}
+
+fn Parser.operand(edit self) -> Formula {
+  if @eat("if") { return @choice() }
+  if @eat("not") { return formula.negation(@operation(Operator.equal.level)) }
+  if @eat("-") {
+    return formula.binary(:minus, formula.of_number(0), @operation(Operator.times.level + 1))
+  }
+
+  if @eat("(") {
+    inner = @operation(1)
+    @demand(")")
+    return inner
+  }
+
+  if @eat("\"") { return @quoted() }
+  if @input.skip_to_token() is some(next) and next.is_digit() { return @number() }
+  @named()
+}
+
+fn Parser.choice(edit self) -> Formula {
+  condition = @operation(1)
+  @demand("then")
+  when_true = @operation(1)
+  when_false: Formula? = if @eat("else") { @operation(1) } else { none }
+  formula.choice(condition, when_true, when_false)
+}
+
+fn Parser.number(edit self) -> Formula {
+  digits = @input.eat_while(number_bytes)
+  value = Number.read(digits) else fail Problem {
+    message: "`{digits}` should be a number with at most 12 digits and 6 decimals",
+  }
+
+  formula.of_number(value)
+}
+
+fn Parser.quoted(edit self) -> Formula {
+  text = @input.eat_until('"')
+  if not @input.eat("\"") { fail Problem { message: "a quote isn't closed" } }
+  formula.of_text(text)
+}
+
+fn Parser.named(edit self) -> Formula {
+  name = @input.eat_word(name_bytes)
+  if name.is_empty() { fail @expected("a value") }
+  field = Field.from_name(name) else fail Problem { message: "nothing is named `{name}`" }
+  formula.of_field(field)
+}
