@@ -1,9 +1,10 @@
 // Works out a formula's value at one spot in the booklet.
 import time
-import ./formula { Field, Formula, Operator, Value }
+import ./formula { Field, Formula, Group, Operator, Total, Value }
 import ./mistake { Problem }
 import ./number { Number }
 import ./paging { Place }
+import ./span { Span }
 import ./timetable { Timetable }
 
 const weekday_names: [Str; 7] = [
@@ -19,7 +20,11 @@ fn Spot.its_column(self) -> Place {
   @column else panic("the layout's check lets no column in here")
 }
 
-pub type Evaluator { timetable: read Timetable }
+// Each total's latest value is kept by its id. Without that, a tide band that looks at its whole
+// month or booklet would go through all of it again for each tide.
+pub type Evaluator { timetable: read Timetable, latest: Map<Int, KnownTotal> = Map() }
+
+data KnownTotal { tides: Span, value: Value }
 
 pub fn Evaluator.new(timetable: Timetable) -> Evaluator { Evaluator { timetable } }
 
@@ -39,6 +44,7 @@ pub fn Evaluator.value(edit self, formula: Formula, spot: Spot) -> Value {
     } else {
       @value(when_false, spot)
     }
+    :total(total) => @total(total, @tides_of(total.group, spot))
   }
 }
 
@@ -127,3 +133,75 @@ fn calculate(operator: Operator, left: Value, right: Value) -> Value {
 }
 
 fn too_large() -> Problem { Problem { message: "a number is too large" } }
+
+fn Evaluator.tides_of(self, group: Group, spot: Spot) -> Span {
+  match group {
+    :day => @timetable.day_of(spot.tide)
+    :month => @timetable.month_of(spot.tide)
+    :column => @timetable.tides_in(spot.its_column().days)
+    :page => @timetable.tides_in(spot.its_page().days)
+    :booklet => Span { start: 0, end: @timetable.tides.size }
+  }
+}
+
+// What a total's subject is for one tide.
+data Reading { height: Number, value: Value }
+
+fn Evaluator.total(edit self, total: Total, tides: Span) -> Value {
+  if @latest.get(total.id) is some(known) and known.tides == tides { return known.value }
+
+  var readings = List<Reading>()
+  for tide in tides.start..tides.end {
+    if not @holds(total.filter, Spot { tide }) { continue }
+    value = @value(total.subject, Spot { tide })
+
+    // `every` has to see a test that's nothing, since that doesn't hold.
+    if value is :nothing and total.summary != :every { continue }
+    readings.push(Reading { height: @timetable.tides[tide].height, value })
+  }
+
+  summary = summarize(total, readings)
+  @latest[total.id] = KnownTotal { tides, value: summary }
+  summary
+}
+
+fn summarize(total: Total, readings: [Reading]) -> Value {
+  if readings.is_empty() and total.summary is not :count | :any | :every | :sum { return :nothing }
+
+  match total.summary {
+    :count => whole(readings.count(reading => reading.value is :truth(true)))
+    :any => :truth(readings.any(reading => reading.value is :truth(true)))
+    :every => :truth(readings.all(reading => reading.value is :truth(true)))
+    :sum => :number(sum_of(readings))
+    :mean => :number(sum_of(readings).div(readings.size, :half_up))
+    :min => best(readings, (a, b) => is_below(a.value, b.value))
+    :max => best(readings, (a, b) => is_below(b.value, a.value))
+    :first => readings[0].value
+    :last => readings[readings.size - 1].value
+    :highest => best(readings, (a, b) => a.height > b.height)
+    :lowest => best(readings, (a, b) => a.height < b.height)
+    :list => {
+      different = Set.of(readings.map(reading => reading.value.plain_text()))
+      :text(different.keys().join(total.separator))
+    }
+  }
+}
+
+fn sum_of(readings: [Reading]) -> Number {
+  var sum: Number = 0
+  for reading in readings {
+    sum = sum.checked_add(reading.value.as_number()) else fail too_large()
+  }
+
+  sum
+}
+
+// The earliest wins a tie.
+fn best(readings: [Reading], beats: fn(Reading, Reading) -> Bool) -> Value {
+  var winner = 0
+  for at, reading in readings {
+    if beats(reading, readings[winner]) { winner = at }
+  }
+
+  readings[winner].value
+}

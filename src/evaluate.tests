@@ -1,6 +1,5 @@
 import ./parser { Parser }
 import ./predictions
-import ./span { Span }
 
 const sample = """
   date,time,kind,height
@@ -12,11 +11,12 @@ const sample = """
   2027-02-01,06:20,high,3
   """
 
-// Works out a formula for the first tide, in the second column of a page that has the first day.
+// Works out a formula for the first tide, in a column with one day on a page with two.
 fn outcome(source: Str) -> Text {
   timetable = Timetable(predictions.read(sample)) catch _ { panic("the sample is valid") }
-  days = Span { start: 0, end: 1 }
-  spot = Spot { tide: 0, page: Place { number: 7, days }, column: Place { number: 2, days } }
+  page = Place { number: 7, days: Span { start: 0, end: 2 } }
+  column = Place { number: 2, days: Span { start: 0, end: 1 } }
+  spot = Spot { tide: 0, page, column }
   value = evaluated(source, timetable, spot) catch e { return "error: {e.message}" }
   match value {
     :number(number) => number.text().without_trailing_zeros()
@@ -94,4 +94,54 @@ test "deep nesting is refused before the stack runs out" {
   expect outcome("(".repeat(400) + "1" + ")".repeat(400)) == "1"
   expect outcome(each("(", "-", "not ", "1 + ").repeat(100_000))
     == "error: this is nested too deeply"
+}
+
+test "a total covers its whole group, and no more" {
+  expect Group.all.map(group => outcome("{group.name}.count()")) == ["3", "4", "3", "4", "6"]
+}
+
+test "each total" {
+  expect outcome("booklet.count(low)") == "2"
+  expect outcome("month.any(height < 0)") == "true" and outcome("month.any(height > 5)") == "false"
+  expect outcome("month.every(height < 5)") == "true" and outcome("month.every(high)") == "false"
+  expect outcome("month.sum(height)") == "13.15"
+  expect outcome("month.mean(height where high)") == "4.416667"
+  expect outcome("booklet.min(height)") == "-0.1" and outcome("booklet.max(height)") == "4.5"
+  expect outcome("booklet.min(time)") == "00:10" and outcome("booklet.max(time)") == "16:45"
+  expect outcome("booklet.first(time where low)") == "10:30"
+  expect outcome("booklet.last(time where low)") == "00:10"
+  expect outcome("booklet.lowest(date where high)") == "2027-02-01"
+  expect outcome("booklet.list(day)") == "30, 31, 1"
+  expect outcome(`booklet.list(month, " and ")`) == "January and February"
+}
+
+test "the earliest of two equal tides is the highest or the lowest" {
+  expect outcome("month.highest(time)") == "16:45"
+  expect outcome("month.lowest(time where height == 4.5)") == "16:45"
+}
+
+test "a total of no tides" {
+  name = each("mean", "min", "max", "first", "last", "highest", "lowest", "list")
+  expect outcome("day.{name}(height where height > 9)") == "nothing"
+  expect outcome("day.sum(height where height > 9) + day.count(height > 9)") == "0"
+  expect outcome("day.every(low where height > 9) and not day.any(low where height > 9)") == "true"
+}
+
+test "a total passes over nothing, but `every` takes it as a test that fails" {
+  expect outcome("day.mean(if high then height)") == "4.375"
+  expect outcome("day.every(if high then high)") == "false"
+}
+
+test "a total inside another is taken for each tide's own day or month" {
+  expect outcome("booklet.list(time where height == month.max(height))") == "16:45, 05:00, 06:20"
+  expect outcome("booklet.list(day.max(height) - day.min(height))") == "4.6, 0, 2"
+}
+
+test "a wrong total is refused" {
+  expect outcome("month.sum(time)") == "error: `month.sum` takes a number, and not text"
+  expect outcome("day.count(height)") == "error: `day.count` takes a test, and not a number"
+  expect outcome("day.max(height where 1)") == "error: `where` takes a test, and not a number"
+  expect outcome("day.biggest(height)").starts_with("error: no total is named `biggest`. There are")
+  expect outcome("month.max(page)")
+    == "error: `page` depends on the page, so it can't be inside `month.max`"
 }

@@ -20,6 +20,16 @@ pub fn Value.as_number(self) -> Number {
   number
 }
 
+// Returns the value as it's printed when no format is given.
+pub fn Value.plain_text(self) -> Text {
+  match self {
+    :number(number) => number.text().without_trailing_zeros()
+    :text(text) => text
+    :nothing => ""
+    :truth(_) => panic("the formula's check lets no test be printed")
+  }
+}
+
 // What a formula has to be given before it has a value. Each band gives only some of these.
 pub table Need | phrase: Str {
   tide         | "a single tide"
@@ -67,12 +77,47 @@ pub table Operator | symbol: Str | level: Int | family: Family {
   remainder        | "%"         | 6          | :arithmetic
 }
 
+// The tides that a total covers.
+pub table Group | need: Need? {
+  day           | :day
+  month         | :month
+  column        | :column
+  page          | :page
+  booklet       | none
+}
+
+pub type Summary =
+  | count
+  | any
+  | every
+  | sum
+  | mean
+  | min
+  | max
+  | first
+  | last
+  | highest
+  | lowest
+  | list
+
+// A total such as `month.max(height where low)`. Its parts are worked out for each of the group's
+// tides, and may depend on nothing else, so its value can be kept by `id` and the group's span.
+pub data Total {
+  id: Int,
+  group: Group,
+  summary: Summary,
+  subject: Formula,
+  filter: Formula,
+  separator: Text,  // for `list`
+}
+
 pub type Node =
   | constant(Value)
   | field(Field)
   | negation(Formula)
   | binary(Operator, Formula, Formula)
   | choice(condition: Formula, when_true: Formula, when_false: Formula)
+  | total(Total)
 
 // Each need is kept with the name that brought it in, for messages.
 pub type Needs = Map<Need, Text>
@@ -115,6 +160,7 @@ fn Formula.must_match(self, other: Formula, user: Str) {
 }
 
 pub fn of_number(value: Number) -> Formula { leaf(:number(value), :number) }
+pub fn always() -> Formula { leaf(:truth(true), :truth) }
 pub fn of_text(value: Str) -> Formula { leaf(:text(value), :text) }
 
 pub fn of_field(field: Field) -> Formula {
@@ -133,7 +179,7 @@ pub fn binary(operator: Operator, left: Formula, right: Formula) -> Formula {
   match operator.family {
     :logic => left.must_be(:truth, operator.symbol)
     :arithmetic => left.must_be(:number, operator.symbol)
-    :order => left.must_have_order(operator.symbol)
+    :order => left.must_be_number_or_text(operator.symbol)
     :fallback | :equality => {}
   }
 
@@ -141,7 +187,7 @@ pub fn binary(operator: Operator, left: Formula, right: Formula) -> Formula {
   branch(:binary(operator, left, right), yields, [left, right])
 }
 
-fn Formula.must_have_order(self, user: Str) {
+fn Formula.must_be_number_or_text(self, user: Str) {
   if @yields == :truth {
     fail Problem { message: "`{user}` takes a number or text, and not a test" }
   }
@@ -152,4 +198,35 @@ pub fn choice(condition: Formula, when_true: Formula, when_false: Formula?) -> F
   other = when_false else leaf(:nothing, when_true.yields)
   when_true.must_match(other, "if")
   branch(:choice(condition, when_true, other), when_true.yields, [condition, when_true, other])
+}
+
+pub fn of_total(total: Total) -> Formula {
+  name = "{total.group.name}.{total.summary.name}"
+  total.filter.must_be(:truth, "where")
+  yields = total_type(total.summary, total.subject, name)
+  inner = branch(:total(total), yields, [total.subject, total.filter])
+  for need, cause in inner.needs {
+    if need is not :tide | :day | :month {
+      fail Problem { message: "`{cause}` depends on {need.phrase}, so it can't be inside `{name}`" }
+    }
+  }
+
+  var needs: Needs = Map()
+  if total.group.need is some(need) { needs[need] = name }
+  Formula { ..inner, needs }
+}
+
+fn total_type(summary: Summary, subject: Formula, name: Str) -> Type {
+  match summary {
+    :count | :any | :every => subject.must_be(:truth, name)
+    :sum | :mean => subject.must_be(:number, name)
+    :min | :max | :list => subject.must_be_number_or_text(name)
+    :first | :last | :highest | :lowest => {}
+  }
+
+  match summary {
+    :count => :number
+    :list => :text
+    else => subject.yields
+  }
 }

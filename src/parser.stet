@@ -1,13 +1,13 @@
 // Reads the formulas on one line of a layout.
 import scan
-import ./formula { Field, Formula, Operator }
+import ./formula { Field, Formula, Group, Operator, Summary, Total }
 import ./mistake { Problem }
 import ./number { Number }
 
 const name_bytes = ascii_set_where(c => c is 'a'..='z' | 'A'..='Z' | '0'..='9' | '_')
 const number_bytes = ascii_set("0123456789.")
 
-pub type Parser { input: scan.Scanner = scan.new("") }
+pub type Parser { input: scan.Scanner = scan.new(""), total_count: Int = 0 }
 
 pub fn Parser.new() -> Parser { Parser {} }
 
@@ -76,7 +76,7 @@ fn Parser.operand(edit self) -> Formula {
     return inner
   }
 
-  if @eat("\"") { return @quoted() }
+  if @input.skip_to_token() is some('"') { return formula.of_text(@literal()) }
   if @input.skip_to_token() is some(next) and next.is_digit() { return @number() }
   @named()
 }
@@ -98,15 +98,38 @@ fn Parser.number(edit self) -> Formula {
   formula.of_number(value)
 }
 
-fn Parser.quoted(edit self) -> Formula {
-  text = @input.eat_until('"')
+// Reads a quoted text, exactly as it's written.
+pub fn Parser.literal(edit self) -> Text {
+  @demand("\"")
+  text: Text = @input.eat_until('"')
   if not @input.eat("\"") { fail Problem { message: "a quote isn't closed" } }
-  formula.of_text(text)
+  text
 }
 
 fn Parser.named(edit self) -> Formula {
   name = @input.eat_word(name_bytes)
   if name.is_empty() { fail @expected("a value") }
+  if Group.from_name(name) is some(group) and @input.eat(".") { return @total(group) }
+
   field = Field.from_name(name) else fail Problem { message: "nothing is named `{name}`" }
   formula.of_field(field)
+}
+
+// Reads what follows the dot, as in `list(day where height < 0, " and ")`.
+fn Parser.total(edit self, group: Group) -> Formula {
+  name = @input.eat_while(name_bytes)
+  summary = Summary.from_name(name) else {
+    names = Summary.all.map(known => known.name).join(", ")
+    fail Problem { message: "no total is named `{name}`. There are {names}" }
+  }
+
+  @demand("(")
+  counts_all = summary == :count and @input.skip_to_token() is some(')')
+  subject = if counts_all { formula.always() } else { @operation(1) }
+  filter = if @eat("where") { @operation(1) } else { formula.always() }
+  separator: Text = if summary == :list and @eat(",") { @literal() } else { ", " }
+  @demand(")")
+
+  @total_count += 1
+  formula.of_total(Total { id: @total_count, group, summary, subject, filter, separator })
 }

@@ -72,3 +72,8 @@ fn check_order(tides: [Tide]) {
 // These take the position of a tide.
 pub fn Timetable.day_of(self, tide: Size) -> Span { span.holding(@days, tide) }
 pub fn Timetable.month_of(self, tide: Size) -> Span { span.holding(@months, tide) }
+
+// Takes a span of `days`, and returns a span of `tides`.
+pub fn Timetable.tides_in(self, days: Span) -> Span {
+  Span { start: @days[days.start].start, end: @days[days.end - 1].end }
+}
