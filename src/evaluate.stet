@@ -45,6 +45,13 @@ pub fn Evaluator.value(edit self, formula: Formula, spot: Spot) -> Value {
       @value(when_false, spot)
     }
     :total(total) => @total(total, @tides_of(total.group, spot))
+    :formatted(operand, format) => :text(match @value(operand, spot) {
+      :number(number) => format.set_number(number)
+      :text(text) => format.set_text(text)
+      :nothing => format.set_nothing()
+      :truth(_) => panic("the formula's check lets no test be printed")
+    })
+    :joined(parts) => :text(parts.map(part => @value(part, spot).plain_text()).join(""))
   }
 }
 

@@ -145,3 +145,23 @@ test "a wrong total is refused" {
   expect outcome("month.max(page)")
     == "error: `page` depends on the page, so it can't be inside `month.max`"
 }
+
+test "quoted text can have fields" {
+  expect outcome(`"{weekday:.3} {day}: {hour:02}{minute:02} {height:5.1} {kind:5}."`)
+    == "Sat 30: 0405   4.3 high ."
+  expect outcome(`"{day:<3}{kind:^6}{kind:>5}{if low then 1:3}."`) == "30  high  high   ."
+  expect outcome(`booklet.list("{day} {month:.3}")`) == "30 Jan, 31 Jan, 1 Feb"
+  expect outcome(`"{"{time} {kind:.1}":>8}"`) == " 04:05 h"
+  expect outcome(`"{{é}} ""# {""}"`) == `{é} "# `
+}
+
+test "a wrong field is refused" {
+  expect outcome(`"{high}"`).starts_with("error: a test can't be printed")
+  expect outcome(`"{time:06}"`) == "error: only a number can be padded with zeros"
+  expect outcome(`"{height:.7}"`) == "error: a number has at most 6 decimals"
+  expect outcome(`"{time:10001}"`).starts_with("error: expected a whole number from 1 to 10000")
+  expect outcome(`"{time`) == "error: expected `}`, but found the end of the line"
+  expect outcome(`"time}"`).starts_with("error: this `}` closes no field")
+  expect outcome(`"{fill}"`) == "error: `fill` can't be inside quotes"
+  expect outcome(`"time`) == "error: a quote isn't closed"
+}

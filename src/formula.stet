@@ -2,6 +2,7 @@
 // check its types, so that a wrong one is refused even if these predictions never reach it.
 import ./mistake { Problem }
 import ./number { Number }
+import ./typeset { Format }
 
 // This keeps the code that walks a formula well inside the stack.
 pub const max_nesting = 500
@@ -118,6 +119,8 @@ pub type Node =
   | binary(Operator, Formula, Formula)
   | choice(condition: Formula, when_true: Formula, when_false: Formula)
   | total(Total)
+  | formatted(Formula, Format)
+  | joined(List<Formula>)
 
 // Each need is kept with the name that brought it in, for messages.
 pub type Needs = Map<Need, Text>
@@ -199,6 +202,25 @@ pub fn choice(condition: Formula, when_true: Formula, when_false: Formula?) -> F
   when_true.must_match(other, "if")
   branch(:choice(condition, when_true, other), when_true.yields, [condition, when_true, other])
 }
+
+pub fn formatted(value: Formula, format: Format) -> Formula {
+  if value.yields == :truth {
+    fail Problem { message: "a test can't be printed. Choose what to print with `if … then …`" }
+  }
+
+  if value.yields == :text and format.align == :zeros {
+    fail Problem { message: "only a number can be padded with zeros" }
+  }
+
+  if value.yields == :number and format.precision is some(places) and places > Number.places {
+    fail Problem { message: "a number has at most {Number.places} decimals" }
+  }
+
+  branch(:formatted(value, format), :text, [value])
+}
+
+// Each part is a text constant or is formatted.
+pub fn joined(parts: [Formula]) -> Formula { branch(:joined(parts), :text, parts) }
 
 pub fn of_total(total: Total) -> Formula {
   name = "{total.group.name}.{total.summary.name}"

@@ -1,8 +1,11 @@
 // Reads the formulas on one line of a layout.
+part template
+
 import scan
 import ./formula { Field, Formula, Group, Operator, Summary, Total }
 import ./mistake { Problem }
 import ./number { Number }
+import ./typeset { Align, Format, Measure, max_measure }
 
 const name_bytes = ascii_set_where(c => c is 'a'..='z' | 'A'..='Z' | '0'..='9' | '_')
 const number_bytes = ascii_set("0123456789.")
@@ -19,11 +22,7 @@ pub fn Parser.begin(edit self, line: Str) {
 
 // Consumes a word or a symbol if it comes next.
 pub fn Parser.eat(edit self, token: Str) -> Bool {
-  if name_bytes.has(token[0]) {
-    @input.eat_keyword(token, name_bytes)
-  } else {
-    @input.eat_token(token)
-  }
+  if token[0].is_letter() { @input.eat_keyword(token, name_bytes) } else { @input.eat_token(token) }
 }
 
 pub fn Parser.demand(edit self, token: Str) {
@@ -76,7 +75,7 @@ fn Parser.operand(edit self) -> Formula {
     return inner
   }
 
-  if @input.skip_to_token() is some('"') { return formula.of_text(@literal()) }
+  if @eat("\"") { return @quoted() }
   if @input.skip_to_token() is some(next) and next.is_digit() { return @number() }
   @named()
 }
@@ -98,7 +97,7 @@ fn Parser.number(edit self) -> Formula {
   formula.of_number(value)
 }
 
-// Reads a quoted text, exactly as it's written.
+// Reads a quoted text that has no fields, exactly as it's written.
 pub fn Parser.literal(edit self) -> Text {
   @demand("\"")
   text: Text = @input.eat_until('"')

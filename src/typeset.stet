@@ -1,0 +1,80 @@
+// Sets values in fields, and fields in lines, of an exact width. Nothing is ever cut off to fit:
+// what's too wide is refused. A width counts the cells of a fixed-width font, and not bytes.
+import unicode
+import ./mistake { Problem }
+import ./number { Number }
+
+// No page or field may be larger than this, so a slip of the finger can't use up the memory.
+pub const max_measure = 10_000
+pub type Measure = Int where 1 <= it <= max_measure
+
+pub type Align = left | center | right | zeros
+
+// What follows the colon in a field such as `{height:>5.2}`.
+pub data Format {
+  align: Align = :left,
+  width: Measure? = none,
+  precision: Size? = none,  // a number's decimals, or how many of a text's characters are kept
+}
+
+pub fn Format.set_number(self, number: Number) -> Text {
+  places = @precision else return @pad(number.text().without_trailing_zeros())
+  rounded = number.round(places, :half_up) else fail Problem { message: "a number is too large" }
+  digits = rounded.text()
+  @pad(digits[..digits.size - (Number.places - places)].trim_suffix("."))
+}
+
+pub fn Format.set_text(self, text: Str) -> Text {
+  if @precision is some(count) { @pad(unicode.first_graphemes(text, count)) } else { @pad(text) }
+}
+
+pub fn Format.set_nothing(self) -> Text { blank(@width else 0) }
+
+fn Format.pad(self, text: Str) -> Text {
+  width = @width else return text
+  spare = spare_room(text, width, "its field")
+  match @align {
+    :left => text + blank(spare)
+    :center => blank(spare / 2) + text + blank(spare - spare / 2)
+    :right => blank(spare) + text
+    :zeros => {
+      sign = if text.starts_with("-") { "-" } else { "" }
+      "{sign}{"0".repeat(spare)}{text.trim_prefix("-")}"
+    }
+  }
+}
+
+pub fn blank(width: Size) -> Text { " ".repeat(width) }
+
+fn spare_room(text: Str, room: Size, holder: Str) -> Size {
+  width = width_of(text)
+  Size.of(room - width)
+    else fail Problem { message: "`{text}` is {width} wide, but {holder} has room for {room}" }
+}
+
+// A tab or a line break has no width that a page could rely on, so it's refused.
+pub fn width_of(text: Str) -> Size {
+  for character in text.chars {
+    if character.is_unsafe_to_print() {
+      fail Problem { message: "the control character U+{Int(character).hex(4)} can't be printed" }
+    }
+  }
+
+  unicode.display_width(text)
+}
+
+// Returns a line of exactly `width`. Each of `fills` is one cell wide, and goes between two of
+// `texts`. They share the spare room equally, and the later ones take any that's left over.
+pub fn set_line(texts: [Text], fills: [Text], width: Size) -> Text {
+  require texts.size == fills.size + 1
+
+  var spare = spare_room(texts.join(""), width, "the line")
+  var line: Text = texts[0]
+  for at, fill in fills {
+    share = spare / (fills.size - at)
+    line += fill.repeat(share) + texts[at + 1]
+    spare -= share
+  }
+
+  line + blank(spare)
+}
