@@ -150,6 +150,11 @@ fn branch(take node: Node, yields: Type, parts: [Formula]) -> Formula {
 
 pub fn too_deep() -> Problem { Problem { message: "this is nested too deeply" } }
 
+// Returns the same formula, which messages will know by this name.
+pub fn Formula.called(self, name: Str) -> Formula {
+  Formula { ..self, needs: Map.of(@needs.keys(), need => (need, Text(name))) }
+}
+
 pub fn Formula.must_be(self, wanted: Type, user: Str) {
   if @yields != wanted {
     fail Problem { message: "`{user}` takes {wanted.phrase}, and not {@yields.phrase}" }

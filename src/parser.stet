@@ -10,7 +10,16 @@ import ./typeset { Align, Format, Measure, max_measure }
 const name_bytes = ascii_set_where(c => c is 'a'..='z' | 'A'..='Z' | '0'..='9' | '_')
 const number_bytes = ascii_set("0123456789.")
 
-pub type Parser { input: scan.Scanner = scan.new(""), total_count: Int = 0 }
+const keywords: [Str; 11] = [
+  "if", "then", "else", "not", "and", "or", "otherwise", "where", "fill", "tide", "booklet",
+]
+
+// One Parser reads every line of a layout, and remembers the names that earlier lines defined.
+pub type Parser {
+  input: scan.Scanner = scan.new(""),
+  names: Map<Text, Formula> = Map(),
+  total_count: Int = 0,
+}
 
 pub fn Parser.new() -> Parser { Parser {} }
 
@@ -25,17 +34,53 @@ pub fn Parser.eat(edit self, token: Str) -> Bool {
   if token[0].is_letter() { @input.eat_keyword(token, name_bytes) } else { @input.eat_token(token) }
 }
 
+// Consumes all of the words, or none of them.
+pub fn Parser.eat_phrase(edit self, phrase: Str) -> Bool {
+  var ahead = copy @input
+  for word in phrase.words() {
+    if not ahead.eat_keyword(word, name_bytes) { return false }
+  }
+
+  @input = ahead
+  true
+}
+
 pub fn Parser.demand(edit self, token: Str) {
   if not @eat(token) { fail @expected("`{token}`") }
 }
 
+pub fn Parser.is_finished(edit self) -> Bool { @input.skip_to_token() is none }
+
 pub fn Parser.finish(edit self) {
-  if @input.skip_to_token() is not none { fail @expected("the end of the line") }
+  if not @is_finished() { fail @expected("the end of the line") }
 }
 
 pub fn Parser.expected(self, what: Str) -> Problem {
   found = if @input.rest.words().first() is some(word) { "`{word}`" } else { "the end of the line" }
   Problem { message: "expected {what}, but found {found}" }
+}
+
+// Reads `NAME = FORMULA`.
+pub fn Parser.definition(edit self) {
+  name: Text = @input.eat_word(name_bytes)
+  if name.is_empty() { fail @expected("a name") }
+  @demand("=")
+  value = @formula()
+  @define(name, value)
+}
+
+fn Parser.define(edit self, name: Str, value: Formula) {
+  if not (name.get(0) is some(first)
+      and first.is_letter()
+      and name.bytes.all(b => name_bytes.has(b))) {
+    fail Problem { message: "`{name}` should be a letter, and then letters, digits or underscores" }
+  }
+
+  if @names.has(name) or keywords.has(name) or Field.from_name(name) is not none {
+    fail Problem { message: "the name `{name}` is already taken" }
+  }
+
+  @names[name] = value.called(name)
 }
 
 pub fn Parser.formula(edit self) -> Formula {
@@ -109,6 +154,8 @@ fn Parser.named(edit self) -> Formula {
   name = @input.eat_word(name_bytes)
   if name.is_empty() { fail @expected("a value") }
   if Group.from_name(name) is some(group) and @input.eat(".") { return @total(group) }
+
+  if @names.get(name) is some(defined) { return defined }
 
   field = Field.from_name(name) else fail Problem { message: "nothing is named `{name}`" }
   formula.of_field(field)

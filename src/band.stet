@@ -1,0 +1,53 @@
+// The kinds of band, and which values each of them may use.
+import ./formula { Formula, Need }
+import ./mistake { Problem }
+import ./parser { Template }
+
+// What a band is printed for.
+pub type Scope = tide | day | month
+
+pub table Band  | title: Str      | scope: Scope {
+  tide          | "tide"          | :tide
+  day_heading   | "day heading"   | :day
+  day_footing   | "day footing"   | :day
+  month_heading | "month heading" | :month
+  month_footing | "month footing" | :month
+}
+
+// A band's body is a list of steps. Each `line` is a line of the layout, for messages.
+pub type Step = print(line: Int, template: Template) | choose(List<Arm>)
+
+// One branch of an `if`. The first whose condition holds is taken.
+pub data Arm { line: Int, condition: Formula, steps: List<Step> }
+
+type Access = denied | printing | deciding
+
+// Where a day lands depends on how many lines it has, so that can't depend on where it lands. Its
+// bands may print values of the column and the page, but may not choose their lines by them.
+table access(scope: Scope, need: Need) -> Access {
+  :tide         | :tide            => :deciding
+  :tide or :day | :day             => :deciding
+  _             | :month           => :deciding
+  _             | :column or :page => :printing
+  _             | _                => :denied
+}
+
+pub fn Band.check_printed(self, text: Formula) {
+  for need, cause in text.needs {
+    if access(@scope, need) == :denied {
+      fail Problem { message: "`{cause}` depends on {need.phrase}, so it can't be in `{@title}`" }
+    }
+  }
+}
+
+pub fn Band.check_condition(self, condition: Formula) {
+  condition.must_be(:truth, "if")
+  @check_printed(condition)
+  for need, cause in condition.needs {
+    if access(@scope, need) != :deciding {
+      fail Problem {
+        message: "`{cause}` depends on {need.phrase}, so it can't choose the lines of `{@title}`",
+      }
+    }
+  }
+}

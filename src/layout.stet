@@ -1,0 +1,168 @@
+// Reads a layout: the page's size, named formulas and the bands.
+import ./band { Arm, Band, Step }
+import ./formula
+import ./mistake { Mistake, Problem }
+import ./parser { Parser }
+import ./typeset { Measure }
+
+pub data Layout {
+  width: Measure,
+  height: Measure,
+  columns: Measure,
+  gutter: Text,
+  column_width: Measure,
+  bands: Map<Band, List<Step>>,
+}
+
+// What the layout has said so far.
+data Draft {
+  width: Measure? = none,
+  height: Measure? = none,
+  columns: Measure? = none,
+  gutter: Text? = none,
+  bands: Map<Band, List<Step>> = Map(),
+}
+
+// The parser is on line number `line`, which is never blank or a comment.
+type Reader { lines: List<Str>, line: Int = 0, parser: Parser, draft: Draft = Draft {} }
+
+pub fn read(text: Str) -> Layout {
+  var reader = Reader { lines: text.lines(), parser: Parser() }
+  reader.statements() catch e {
+    match e {
+      Problem(problem) => fail problem.at(reader.line)
+      TooDeep(_) => fail formula.too_deep().at(reader.line)
+      Mistake(mistake) => fail mistake
+    }
+  }
+
+  reader.draft.finished()
+}
+
+fn Draft.finished(self) -> Layout {
+  width = @width else fail missing("the page's `width`")
+  height = @height else fail missing("the page's `height`")
+  if not @bands.has(:tide) { fail missing("a `tide` band") }
+
+  columns = @columns else 1
+  gutter = @gutter else "  "
+  gutters = typeset.width_of(gutter) catch _ { panic("the gutter was checked as it was read") }
+  column_width = Measure.of((width - gutters * (columns - 1)) / columns) else fail Mistake {
+    line: none,
+    message: "a width of {width} has no room for {columns} columns and their gutters",
+  }
+
+  Layout { width, height, columns, gutter, column_width, bands: @bands }
+}
+
+fn missing(what: Str) -> Mistake {
+  Mistake { line: none, message: "the layout doesn't give {what}" }
+}
+
+fn Reader.is_at_end(self) -> Bool { @line > @lines.size }
+
+// Checks that nothing is left on this line, and moves to the next that says something.
+fn Reader.advance(edit self) {
+  @parser.finish()
+  loop {
+    @line += 1
+    @parser.begin(if @is_at_end() { "" } else { @lines[@line - 1] })
+    if @is_at_end() or not @parser.is_finished() { return }
+  }
+}
+
+fn Reader.statements(edit self) {
+  @advance()
+  while not @is_at_end() {
+    if @eat_band_title() is some(band) {
+      @band(band)
+    } else {
+      @setting()
+      @advance()
+    }
+  }
+}
+
+fn Reader.setting(edit self) {
+  if @parser.eat("let") {
+    @parser.definition()
+  } else if @parser.eat("width") {
+    set_once(edit @draft.width, @parser.measure(), "width")
+  } else if @parser.eat("height") {
+    set_once(edit @draft.height, @parser.measure(), "height")
+  } else if @parser.eat("columns") {
+    set_once(edit @draft.columns, @parser.measure(), "columns")
+  } else if @parser.eat("gutter") {
+    gutter = @parser.literal()
+    _ = typeset.width_of(gutter)
+    set_once(edit @draft.gutter, gutter, "gutter")
+  } else {
+    fail @parser.expected("a setting, a `let` or the name of a band")
+  }
+}
+
+fn set_once<T>(edit setting: T?, take value: T, name: Str) {
+  if setting is not none { fail given_twice(name) }
+  setting = value
+}
+
+fn given_twice(name: Str) -> Problem { Problem { message: "`{name}` is given twice" } }
+
+fn Reader.eat_band_title(edit self) -> Band? {
+  for band in Band.all {
+    if @parser.eat_phrase(band.title) { return band }
+  }
+
+  none
+}
+
+fn Reader.band(edit self, band: Band) {
+  if @draft.bands.has(band) { fail given_twice(band.title) }
+  @advance()
+  steps = @steps(band)
+  @draft.bands[band] = steps
+}
+
+// Reads up to the first line that's neither printed nor an `if`.
+fn Reader.steps(edit self, band: Band) -> List<Step> {
+  max_depth formula.max_nesting
+
+  var steps = List<Step>()
+  loop {
+    if @parser.eat("|") {
+      template = @parser.template()
+      for text in template.texts { band.check_printed(text) }
+      steps.push(:print(@line, template))
+    } else if @parser.eat("if") {
+      steps.push(:choose(@arms(band)))
+    } else {
+      return steps
+    }
+
+    @advance()
+  }
+}
+
+// Reads from just after an `if` to just after its `end`.
+fn Reader.arms(edit self, band: Band) -> List<Arm> {
+  opening_line = @line
+  var arms = List<Arm>(), has_condition = true
+  loop {
+    line = @line
+    condition = if has_condition { @parser.formula() } else { formula.always() }
+    band.check_condition(condition)
+    @advance()
+    arms.push(Arm { line, condition, steps: @steps(band) })
+
+    if @parser.eat("end") { return arms }
+    if @is_at_end() {
+      fail Mistake { line: opening_line, message: "this `if` has no `end`" }
+    }
+
+    if not (has_condition and @parser.eat("else")) {
+      fail @parser.expected("an `end` for the `if` on line {opening_line}")
+    }
+
+    has_condition = @parser.eat("if")
+  }
+}

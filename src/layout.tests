@@ -1,0 +1,61 @@
+fn refusal(text: Str) -> Text {
+  _ = read(text) catch e { return e.in_file("in") }
+  "accepted"
+}
+
+// The lines come first, so that their numbers start from 1.
+fn refusal_of(lines: [Str]) -> Text { refusal("{lines.join("\n")}\nwidth 20\nheight 9\ntide\n|x") }
+
+test "settings, with comments and blank lines" {
+  layout =
+    read("\u{feff}# Sizes\r\nwidth 21 # cells\r\n\r\nheight 9\ncolumns 2\ngutter \" │\"\ntide")
+  expect (layout.width, layout.height, layout.columns, layout.column_width) == (21, 9, 2, 9)
+  expect read("width 21\nheight 9\ntide").column_width == 21
+}
+
+test "wrong settings are refused" {
+  expect refusal("height 9\ntide") == "in: the layout doesn't give the page's `width`"
+  expect refusal("width 9\ntide") == "in: the layout doesn't give the page's `height`"
+  expect refusal("width 9\nheight 9") == "in: the layout doesn't give a `tide` band"
+  expect refusal_of(["columns 0"]) == "in:1: expected a whole number from 1 to 10000, but found `0`"
+  expect refusal_of(["columns 2 3"]) == "in:1: expected the end of the line, but found `3`"
+  expect refusal_of(["columns 7"]) == "accepted"
+  expect refusal_of(["columns 8"])
+    == "in: a width of 20 has no room for 8 columns and their gutters"
+  expect refusal_of(["gutter \"\t\""]) == "in:1: the control character U+0009 can't be printed"
+  expect refusal_of(["width 9"]) == "in:2: `width` is given twice"
+  expect refusal_of(["tide"]) == "in:4: `tide` is given twice"
+  expect refusal_of(["|x"])
+    == "in:1: expected a setting, a `let` or the name of a band, but found `|x`"
+}
+
+test "a `let` has a new name, and uses only earlier ones" {
+  expect refusal_of(["let a = 1", "let b = a + 1"]) == "accepted"
+  expect refusal_of(["let a = a"]) == "in:1: nothing is named `a`"
+  taken = each("a", "height", "or", "booklet")
+  expect refusal_of(["let a = 1", "let {taken} = 2"]) == "in:2: the name `{taken}` is already taken"
+  expect refusal_of(["let 2a = 1"]).starts_with("in:1: `2a` should be a letter")
+}
+
+test "an `if` is closed by its `end`" {
+  expect refusal_of(["day heading", "if day == 1", "else if day == 2", "else", "end"]) == "accepted"
+  expect refusal("tide\nif high\nif low\nend\n|x") == "in:2: this `if` has no `end`"
+  expect refusal("tide\nif high\nelse\nelse\nend")
+    == "in:4: expected an `end` for the `if` on line 2, but found `else`"
+  expect refusal("tide\nif 1\nend") == "in:2: `if` takes a test, and not a number"
+  expect refusal("tide\n" + "if high\n".repeat(100_000)).ends_with("this is nested too deeply")
+}
+
+test "a band can't use a value that it has several of" {
+  expect refusal_of(["day heading", `|{height}`])
+    == "in:2: `height` depends on a single tide, so it can't be in `day heading`"
+  expect refusal_of(["let top = day.max(height)", "month footing", "if top > 1", "end"])
+    == "in:3: `top` depends on a single day, so it can't be in `month footing`"
+  expect refusal_of(["month heading", `|{month.max(day.max(height))} {year}`]) == "accepted"
+}
+
+test "a day's lines may show where it landed, but can't be chosen by that" {
+  expect refusal_of(["day heading", `|{if page.count() > 1 then column}`]) == "accepted"
+  expect refusal_of(["day heading", "if page.count() > 1", "end"])
+    == "in:2: `page.count` depends on the page, so it can't choose the lines of `day heading`"
+}
