@@ -2,15 +2,18 @@
 import cli
 import io
 import system
+import ./booklet
+import ./layout
 import ./predictions
 import ./timetable { Timetable }
 
-// Lists tide predictions.
+// Sets tide predictions into fixed-width pages, and prints them.
 data Options {
+  layout: cli.File,       // the page's size and its bands
   predictions: cli.File,  // a CSV file with date, time, kind and height columns
 }
 
-Options is cli.Cli { predictions as "PREDICTIONS" }
+Options is cli.Cli { layout as "LAYOUT", predictions as "PREDICTIONS" }
 
 // Each case holds the message for the user.
 type Failure = refused(Text) | read_failed(Text) | write_failed(Text)
@@ -19,14 +22,19 @@ fn read_file(file: cli.File) -> Text {
   io.read_text(file.path()) catch e { fail Failure.read_failed("{e}") }
 }
 
+// The whole booklet is made before any of it is printed, so a mistake leaves no partial one.
 fn run(options: Options) {
-  text = read_file(options.predictions)
-  timetable = Timetable(predictions.read(text)) catch e {
-    fail Failure.refused(e.in_file(options.predictions.text()))
+  layout_text = read_file(options.layout)
+  predictions_text = read_file(options.predictions)
+  timetable = Timetable(predictions.read(predictions_text)) catch mistake {
+    fail Failure.refused(mistake.in_file(options.predictions.text()))
   }
 
-  lines = timetable.tides.map(tide => "{tide.date} {tide.clock()} {tide.kind}\n")
-  io.with_stdout(print => print(lines.join(""))) catch e {
+  pages = booklet.typeset(layout.read(layout_text), timetable) catch mistake {
+    fail Failure.refused(mistake.in_file(options.layout.text()))
+  }
+
+  io.with_stdout(print => print(pages)) catch e {
     fail Failure.write_failed("the output is incomplete: {e}")
   }
 }

@@ -78,3 +78,12 @@ pub fn set_line(texts: [Text], fills: [Text], width: Size) -> Text {
 
   line + blank(spare)
 }
+
+// Joins blocks of the same height, line by line, and pads each line to `width`.
+pub fn side_by_side(blocks: [List<Text>], gutter: Str, width: Size) -> List<Text> {
+  require blocks.size > 0 and blocks.all(block => block.size == blocks[0].size)
+
+  List.filled_by(blocks[0].size, row => {
+    unicode.pad_end(blocks.map(block => block[row][..]).join(gutter), width)
+  })
+}

@@ -1,0 +1,36 @@
+// Makes a booklet in three passes: it measures each day, shares the days out, and prints the pages.
+import ./layout { Layout }
+import ./mistake { Mistake }
+import ./paging { Day, Grid, Page, TooTall }
+import ./press { Press }
+import ./timetable { Timetable }
+
+const form_feed = "\u{c}"
+
+pub fn typeset(layout: Layout, timetable: Timetable) -> Text {
+  var printer = Press(layout, timetable, :printing), output = ""
+  for at, page in plan(layout, timetable) {
+    if at > 0 { output.add(form_feed) }
+    for line in printer.page(at + 1, page) { output.add("{line}\n") }
+  }
+
+  output
+}
+
+fn plan(layout: Layout, timetable: Timetable) -> List<Page> {
+  var ruler = Press(layout, timetable, :measuring), days = List<Day>()
+  for day in 0..timetable.days.size {
+    height = ruler.day(day, none, none).size
+    days.push(Day { opening: height, following: height })
+  }
+
+  grid = Grid { height: layout.height, columns: layout.columns }
+  paging.paginate(days, grid, _ => 0) catch TooTall(e) {
+    date = timetable.tides[timetable.days[e.day].start].date
+    fail Mistake {
+      line: none,
+      message: "{date} takes {days[e.day].opening} lines, and doesn't fit in a column even on a "
+        + "page of its own. A day is never split, so the page needs a greater `height`",
+    }
+  }
+}

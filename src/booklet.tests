@@ -1,0 +1,82 @@
+import ./predictions
+
+// Each tide is written as in "01-30 04:05 H 4.2", and is in 2027.
+fn printed(source: Str, tides: [Str]) -> Text {
+  rows = tides.map(tide => "2027-{tide.replace(" ", ",")}\n").join("")
+  {
+    timetable = Timetable(predictions.read("date,time,kind,height\n{rows}"))
+    typeset(layout.read(source), timetable)
+  } catch e {
+    e.in_file("layout")
+  }
+}
+
+// Shows where each line ends with a $, and each new page with a ~.
+fn shown(source: Str, tides: [Str]) -> Text {
+  printed(source, tides).replace("\n", "$\n").replace(form_feed, "~\n").trim_suffix("\n")
+}
+
+const three_days: [Str; 6] = [
+  "01-30 04:05 H 4.2", "01-30 10:30 L -0.1", "01-30 16:45 H 4.4",
+  "01-31 05:00 H 4.9",
+  "02-01 00:10 L 1", "02-01 06:20 H 3",
+]
+
+test "bands run for each tide, day and month, and look ahead to the whole group" {
+  source = `
+    width 24
+    height 6
+    columns 2
+    gutter " | "
+    month heading
+      |{month:.3}{fill}{month.max(height)}
+    day heading
+      |{day}: {day.count()} p{page}c{column}
+    tide
+      |{time} {height:4.1}
+    day footing
+      if day.count() == 1
+        |only one
+      else if weekday == "Monday"
+        |washday
+      end
+    month footing
+      |{fill "="}
+    `
+  expect shown(source, three_days) == """
+    Jan    4.9 | 31: 1 p1c2 $
+    30: 3 p1c1 | 05:00  4.9 $
+    04:05  4.2 | only one   $
+    10:30 -0.1 | ========== $
+    16:45  4.4 |            $
+               |            $
+    ~
+    Feb      3 |            $
+    1: 2 p2c1  |            $
+    00:10  1.0 |            $
+    06:20  3.0 |            $
+    washday    |            $
+    ========== |            $
+    """
+}
+
+test "a day that's taller than a column is refused" {
+  expect printed("width 9\nheight 2\ncolumns 3\ngutter \"\"\ntide\n|x", three_days)
+    .starts_with("layout: 2027-01-30 takes 3 lines, and doesn't fit in a column")
+}
+
+test "a layout that would leave a tide out is refused" {
+  body = each("if high\n|x\nend", `|{if high then time}`)
+  expect printed("width 9\nheight 9\ntide\n{body}", three_days)
+    == "layout: `tide` prints nothing for the tide at 2027-01-30 10:30"
+}
+
+test "a mistake that only some predictions bring out names the line and the tide, day or month" {
+  start = "width 5\nheight 9\ntide\n|x\n"
+  expect printed(start + `|{height:3}`, three_days)
+    == "layout:5: for the tide at 2027-01-30 10:30, `-0.1` is 4 wide, but its field has room for 3"
+  expect printed(start + "month heading\n|\{month:.3} \{month.min(height)}", three_days)
+    == "layout:6: for 2027-01, `Jan -0.1` is 8 wide, but the line has room for 5"
+  expect printed(start + "day heading\nif day * 300000000000 > 0\nend", three_days)
+    == "layout:6: for 2027-01-31, a number is too large"
+}

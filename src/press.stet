@@ -1,0 +1,123 @@
+// Runs a layout's bands over the tides, and gives the lines of a day, a column or a page.
+import ./band { Band, Scope, Step }
+import ./evaluate { Evaluator, Spot }
+import ./layout { Layout }
+import ./mistake { Mistake, Problem }
+import ./paging { Column, Page, Place }
+import ./parser { Template }
+import ./span { Span }
+import ./timetable { Timetable }
+import ./typeset
+
+// Measuring runs the same code as printing, so that the two agree, but leaves each line empty. A
+// page that's only being tried can't then be refused for text that would never be printed.
+pub type Pass = measuring | printing
+
+pub type Press { layout: read Layout, timetable: read Timetable, evaluator: Evaluator, pass: Pass }
+
+pub fn Press.new(layout: Layout, timetable: Timetable, pass: Pass) -> Press {
+  Press { layout, timetable, evaluator: Evaluator(timetable), pass }
+}
+
+pub fn Press.page(edit self, number: Int, page: Page) -> List<Text> {
+  place = Place { number, days: page.days }
+  room = @layout.height - page.frame_height
+  var columns = List<List<Text>>()
+  for at, column in page.columns { columns.push(@column(place, at + 1, column, room)) }
+  columns.grow_to(@layout.columns, @blank_lines(room))
+
+  typeset.side_by_side(columns, @layout.gutter, @layout.width)
+}
+
+fn Press.column(edit self, page: Place, number: Int, column: Column, room: Size) -> List<Text> {
+  place = Place { number, days: column.days }
+  var lines = List<Text>()
+  for day in column.days.start..column.days.end { lines.append(@day(day, page, place)) }
+
+  spare = Size.of(room - lines.size) else panic("a column is as tall as it was measured to be")
+  lines + @blank_lines(spare)
+}
+
+fn Press.blank_lines(self, count: Size) -> List<Text> {
+  List.filled(count, typeset.blank(@layout.column_width))
+}
+
+// A month's heading goes with its first day, and its footing with its last, so that neither is
+// left alone in a column.
+pub fn Press.day(edit self, day: Size, page: Place?, column: Place?) -> List<Text> {
+  tides = @timetable.days[day]
+  month = @timetable.month_of(tides.start)
+  spot = Spot { tide: tides.start, page, column }
+
+  var lines = List<Text>()
+  if tides.start == month.start { lines.append(@band(:month_heading, spot)) }
+  lines.append(@band(:day_heading, spot))
+  lines.append(@tides(tides, spot))
+  lines.append(@band(:day_footing, spot))
+  if tides.end == month.end { lines.append(@band(:month_footing, spot)) }
+  lines
+}
+
+fn Press.tides(edit self, tides: Span, day: Spot) -> List<Text> {
+  var lines = List<Text>()
+  for tide in tides.start..tides.end { lines.append(@tide(Spot { ..day, tide })) }
+  lines
+}
+
+// No layout is allowed to leave a tide out.
+fn Press.tide(edit self, spot: Spot) -> List<Text> {
+  lines = @band(:tide, spot)
+  if @pass == :printing and lines.all(line => line.is_blank()) {
+    fail Mistake { line: none, message: "`tide` prints nothing for {@subject(:tide, spot)}" }
+  }
+
+  lines
+}
+
+fn Press.band(edit self, band: Band, spot: Spot) -> List<Text> {
+  layout = @layout
+  steps = layout.bands.get(band) else return []
+  @run(steps, band.scope, spot, layout.column_width)
+}
+
+fn Press.run(edit self, steps: [Step], scope: Scope, spot: Spot, width: Size) -> List<Text> {
+  var lines = List<Text>()
+  for step in steps {
+    match step {
+      :print(line, template) => lines.push(@set(template, spot, width) catch problem {
+        fail @blame(problem, line, scope, spot)
+      })
+      :choose(arms) => for arm in arms {
+        is_taken = @evaluator.holds(arm.condition, spot) catch problem {
+          fail @blame(problem, arm.line, scope, spot)
+        }
+
+        if is_taken {
+          lines.append(@run(arm.steps, scope, spot, width))
+          break
+        }
+      }
+    }
+  }
+
+  lines
+}
+
+fn Press.set(edit self, template: Template, spot: Spot, width: Size) -> Text {
+  if @pass == :measuring { return "" }
+  texts = template.texts.map(text => @evaluator.value(text, spot).plain_text())
+  typeset.set_line(texts, template.fills, width)
+}
+
+fn Press.blame(self, problem: Problem, line: Int, scope: Scope, spot: Spot) -> Mistake {
+  Mistake { line, message: "for {@subject(scope, spot)}, {problem.message}" }
+}
+
+fn Press.subject(self, scope: Scope, spot: Spot) -> Text {
+  tide = @timetable.tides[spot.tide]
+  match scope {
+    :tide => "the tide at {tide.date} {tide.clock()}"
+    :day => "{tide.date}"
+    :month => "{tide.date.year_month()}"
+  }
+}
