@@ -4,14 +4,18 @@ import ./mistake { Problem }
 import ./parser { Template }
 
 // What a band is printed for.
-pub type Scope = tide | day | month
+pub type Scope = tide | day | month | column | page
 
-pub table Band  | title: Str      | scope: Scope {
-  tide          | "tide"          | :tide
-  day_heading   | "day heading"   | :day
-  day_footing   | "day footing"   | :day
-  month_heading | "month heading" | :month
-  month_footing | "month footing" | :month
+pub table Band   | title: Str       | scope: Scope {
+  tide           | "tide"           | :tide
+  day_heading    | "day heading"    | :day
+  day_footing    | "day footing"    | :day
+  month_heading  | "month heading"  | :month
+  month_footing  | "month footing"  | :month
+  column_heading | "column heading" | :column
+  column_footing | "column footing" | :column
+  page_heading   | "page heading"   | :page
+  page_footing   | "page footing"   | :page
 }
 
 // A band's body is a list of steps. Each `line` is a line of the layout, for messages.
@@ -25,12 +29,20 @@ type Access = denied | printing | deciding
 // Where a day lands depends on how many lines it has, so that can't depend on where it lands. Its
 // bands may print values of the column and the page, but may not choose their lines by them.
 table access(scope: Scope, need: Need) -> Access {
+  :page         | :page            => :deciding
+  :page         | _                => :denied
+  _             | :elsewhere       => :deciding
+  :column       | :column or :page => :deciding
+  :column       | _                => :denied
   :tide         | :tide            => :deciding
   :tide or :day | :day             => :deciding
   _             | :month           => :deciding
   _             | :column or :page => :printing
   _             | _                => :denied
 }
+
+// A page's own bands can't be given anything but that page.
+claim every need: Need { need == :page or access(:page, need) == :denied }
 
 pub fn Band.check_printed(self, text: Formula) {
   for need, cause in text.needs {

@@ -25,7 +25,7 @@ fn plan(layout: Layout, timetable: Timetable) -> List<Page> {
   }
 
   grid = Grid { height: layout.height, columns: layout.columns }
-  paging.paginate(days, grid, _ => 0) catch TooTall(e) {
+  paging.paginate(days, grid, frame => ruler.frame(frame).height()) catch TooTall(e) {
     date = timetable.tides[timetable.days[e.day].start].date
     fail Mistake {
       line: none,

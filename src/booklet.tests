@@ -80,3 +80,51 @@ test "a mistake that only some predictions bring out names the line and the tide
   expect printed(start + "day heading\nif day * 300000000000 > 0\nend", three_days)
     == "layout:6: for 2027-01-31, a number is too large"
 }
+
+test "a page's and a column's bands describe just their own tides" {
+  source = `
+    width 21
+    height 7
+    columns 2
+    page heading
+      |{page.first(day)}-{page.last(day)}{fill}top {page.max(height)}
+    column heading
+      |#{column} of {page.count()}
+    tide
+      |{time}
+    column footing
+      |{column.count()} tides
+    page footing
+      |{fill}p{page}{fill}
+    `
+  expect shown(source, copy three_days[..] + ["02-01 12:30 L 0.5", "02-02 01:00 H 2"]) == """
+    30-31         top 4.9$
+    #1 of 4    #2 of 4   $
+    04:05      05:00     $
+    10:30                $
+    16:45                $
+    3 tides    1 tides   $
+             p1          $
+    ~
+    1-2             top 3$
+    #1 of 4    #2 of 4   $
+    00:10      01:00     $
+    06:20                $
+    12:30                $
+    3 tides    1 tides   $
+             p2          $
+    """
+}
+
+test "a heading that's too wide for a page that was only tried isn't a mistake" {
+  source = `
+    width 7
+    height 6
+    page heading
+      |{page.list(month)}
+    tide
+      |{time}
+    `
+  expect printed(source, three_days).starts_with("layout:4: for page 2, `February` is 8 wide")
+  expect printed(source.replace("width 7", "width 8"), three_days).contains("\u{c}February\n")
+}

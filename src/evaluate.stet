@@ -14,9 +14,9 @@ const weekday_names: [Str; 7] = [
 // A band that has no single tide is given the first of its group, which it can't see.
 pub data Spot { tide: Size, page: Place? = none, column: Place? = none }
 
-fn Spot.its_page(self) -> Place { @page else panic("the layout's check lets no page in here") }
+pub fn Spot.its_page(self) -> Place { @page else panic("the layout's check lets no page in here") }
 
-fn Spot.its_column(self) -> Place {
+pub fn Spot.its_column(self) -> Place {
   @column else panic("the layout's check lets no column in here")
 }
 

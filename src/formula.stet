@@ -38,6 +38,7 @@ pub table Need | phrase: Str {
   month        | "a single month"
   column       | "the column"
   page         | "the page"
+  elsewhere    | "tides that may be on other pages"
 }
 
 pub table Field | yields: Type | need: Need {
@@ -233,14 +234,23 @@ pub fn of_total(total: Total) -> Formula {
   yields = total_type(total.summary, total.subject, name)
   inner = branch(:total(total), yields, [total.subject, total.filter])
   for need, cause in inner.needs {
-    if need is not :tide | :day | :month {
+    if need is not :tide | :day | :month | :elsewhere {
       fail Problem { message: "`{cause}` depends on {need.phrase}, so it can't be inside `{name}`" }
     }
   }
 
   var needs: Needs = Map()
   if total.group.need is some(need) { needs[need] = name }
+  if reaches_elsewhere(total) { needs[:elsewhere] = name }
   Formula { ..inner, needs }
+}
+
+// A page's bands may test its tides against their month, as in
+// `page.any(height == month.max(height))`, but can't bring in a value of the month's, as
+// `page.first(month.max(height))` would.
+fn reaches_elsewhere(total: Total) -> Bool {
+  total.group is :month | :booklet
+    or (total.subject.yields != :truth and total.subject.needs.has(:elsewhere))
 }
 
 fn total_type(summary: Summary, subject: Formula, name: Str) -> Type {

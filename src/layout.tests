@@ -59,3 +59,29 @@ test "a day's lines may show where it landed, but can't be chosen by that" {
   expect refusal_of(["day heading", "if page.count() > 1", "end"])
     == "in:2: `page.count` depends on the page, so it can't choose the lines of `day heading`"
 }
+
+test "a page's bands can't describe tides that are on other pages" {
+  (text, cause) = each(
+    ("month.max(height)", "`month.max` depends on a single month"),
+    ("booklet.count()", "`booklet.count` depends on tides that may be on other pages"),
+    ("page.first(month.max(height))", "`page.first` depends on tides that may be on other pages"),
+    (
+      "page.max(day.min(1 + booklet.count()))",
+      "`page.max` depends on tides that may be on other pages",
+    ),
+    ("date", "`date` depends on a single day"),
+    ("column.count()", "`column.count` depends on the column"),
+  )
+  band = each("page heading", "page footing")
+  expect refusal_of([band, "|\{{text}}"]) == "in:2: {cause}, so it can't be in `{band}`"
+}
+
+test "a page's bands may compare its tides with their month" {
+  expect refusal_of([
+    "let top = height == month.max(height)",
+    "page heading",
+    "if page.any(top)",
+    `|{page.list(date where top)} {page.count(top)} {page.max(day.count())}`,
+    "end",
+  ]) == "accepted"
+}

@@ -3,7 +3,7 @@ import ./band { Band, Scope, Step }
 import ./evaluate { Evaluator, Spot }
 import ./layout { Layout }
 import ./mistake { Mistake, Problem }
-import ./paging { Column, Page, Place }
+import ./paging { Column, Frame, Page, Place }
 import ./parser { Template }
 import ./span { Span }
 import ./timetable { Timetable }
@@ -19,23 +19,46 @@ pub fn Press.new(layout: Layout, timetable: Timetable, pass: Pass) -> Press {
   Press { layout, timetable, evaluator: Evaluator(timetable), pass }
 }
 
+// The lines that go above and below a page's columns, or a column's days.
+pub data FrameLines { above: List<Text>, below: List<Text> }
+
+pub fn FrameLines.height(self) -> Size { @above.size + @below.size }
+
+pub fn Press.frame(edit self, frame: Frame) -> FrameLines {
+  match frame {
+    :of_page(page) => {
+      spot = Spot { tide: @timetable.tides_in(page.days).start, page }
+      FrameLines { above: @band(:page_heading, spot), below: @band(:page_footing, spot) }
+    }
+    :of_column(page, column) => {
+      spot = Spot { tide: @timetable.tides_in(column.days).start, page, column }
+      FrameLines { above: @band(:column_heading, spot), below: @band(:column_footing, spot) }
+    }
+  }
+}
+
 pub fn Press.page(edit self, number: Int, page: Page) -> List<Text> {
   place = Place { number, days: page.days }
-  room = @layout.height - page.frame_height
+  frame = @frame(:of_page(place))
+  room = room_left(@layout.height, frame.height())
   var columns = List<List<Text>>()
   for at, column in page.columns { columns.push(@column(place, at + 1, column, room)) }
   columns.grow_to(@layout.columns, @blank_lines(room))
 
-  typeset.side_by_side(columns, @layout.gutter, @layout.width)
+  frame.above + typeset.side_by_side(columns, @layout.gutter, @layout.width) + frame.below
 }
 
 fn Press.column(edit self, page: Place, number: Int, column: Column, room: Size) -> List<Text> {
   place = Place { number, days: column.days }
-  var lines = List<Text>()
-  for day in column.days.start..column.days.end { lines.append(@day(day, page, place)) }
+  frame = @frame(:of_column(page, place))
+  var days = List<Text>()
+  for day in column.days.start..column.days.end { days.append(@day(day, page, place)) }
 
-  spare = Size.of(room - lines.size) else panic("a column is as tall as it was measured to be")
-  lines + @blank_lines(spare)
+  frame.above + days + @blank_lines(room_left(room, frame.height() + days.size)) + frame.below
+}
+
+fn room_left(room: Size, used: Size) -> Size {
+  Size.of(room - used) else panic("what's printed is as tall as it was measured to be")
 }
 
 fn Press.blank_lines(self, count: Size) -> List<Text> {
@@ -77,7 +100,12 @@ fn Press.tide(edit self, spot: Spot) -> List<Text> {
 fn Press.band(edit self, band: Band, spot: Spot) -> List<Text> {
   layout = @layout
   steps = layout.bands.get(band) else return []
-  @run(steps, band.scope, spot, layout.column_width)
+  @run(
+    steps,
+    band.scope,
+    spot,
+    if band.scope == :page { layout.width } else { layout.column_width },
+  )
 }
 
 fn Press.run(edit self, steps: [Step], scope: Scope, spot: Spot, width: Size) -> List<Text> {
@@ -119,5 +147,7 @@ fn Press.subject(self, scope: Scope, spot: Spot) -> Text {
     :tide => "the tide at {tide.date} {tide.clock()}"
     :day => "{tide.date}"
     :month => "{tide.date.year_month()}"
+    :column => "column {spot.its_column().number} of page {spot.its_page().number}"
+    :page => "page {spot.its_page().number}"
   }
 }
