@@ -12,6 +12,8 @@ pub table Band   | title: Str       | scope: Scope {
   day_footing    | "day footing"    | :day
   month_heading  | "month heading"  | :month
   month_footing  | "month footing"  | :month
+  between_days   | "between days"   | :day
+  between_months | "between months" | :month
   column_heading | "column heading" | :column
   column_footing | "column footing" | :column
   page_heading   | "page heading"   | :page
@@ -28,7 +30,7 @@ type Access = denied | printing | deciding
 
 // Where a day lands depends on how many lines it has, so that can't depend on where it lands. Its
 // bands may print values of the column and the page, but may not choose their lines by them.
-table access(scope: Scope, need: Need) -> Access {
+table scope_access(scope: Scope, need: Need) -> Access {
   :page         | :page            => :deciding
   :page         | _                => :denied
   _             | :elsewhere       => :deciding
@@ -41,12 +43,16 @@ table access(scope: Scope, need: Need) -> Access {
   _             | _                => :denied
 }
 
-// A page's own bands can't be given anything but that page.
-claim every need: Need { need == :page or access(:page, need) == :denied }
+fn Band.access(self, need: Need) -> Access {
+  // A page's own bands can't be given anything but that page.
+  claim if @scope == :page and need != :page { result == :denied }
+
+  if self == :month_heading and need == :carrying { :deciding } else { scope_access(@scope, need) }
+}
 
 pub fn Band.check_printed(self, text: Formula) {
   for need, cause in text.needs {
-    if access(@scope, need) == :denied {
+    if @access(need) == :denied {
       fail Problem { message: "`{cause}` depends on {need.phrase}, so it can't be in `{@title}`" }
     }
   }
@@ -56,7 +62,7 @@ pub fn Band.check_condition(self, condition: Formula) {
   condition.must_be(:truth, "if")
   @check_printed(condition)
   for need, cause in condition.needs {
-    if access(@scope, need) != :deciding {
+    if @access(need) != :deciding {
       fail Problem {
         message: "`{cause}` depends on {need.phrase}, so it can't choose the lines of `{@title}`",
       }

@@ -20,8 +20,13 @@ pub fn typeset(layout: Layout, timetable: Timetable) -> Text {
 fn plan(layout: Layout, timetable: Timetable) -> List<Page> {
   var ruler = Press(layout, timetable, :measuring), days = List<Day>()
   for day in 0..timetable.days.size {
-    height = ruler.day(day, none, none).size
-    days.push(Day { opening: height, following: height })
+    first_tide = timetable.days[day].start
+    opens_month = first_tide == timetable.month_of(first_tide).start
+    days.push(Day {
+      opening: ruler.day(day, opens_column: true).size,
+      following: ruler.day(day, opens_column: false).size,
+      starts: if opens_month { layout.month_starts } else { :anywhere },
+    })
   }
 
   grid = Grid { height: layout.height, columns: layout.columns }

@@ -44,11 +44,11 @@ test "bands run for each tide, day and month, and look ahead to the whole group"
       |{fill "="}
     `
   expect shown(source, three_days) == """
-    Jan    4.9 | 31: 1 p1c2 $
-    30: 3 p1c1 | 05:00  4.9 $
-    04:05  4.2 | only one   $
-    10:30 -0.1 | ========== $
-    16:45  4.4 |            $
+    Jan    4.9 | Jan    4.9 $
+    30: 3 p1c1 | 31: 1 p1c2 $
+    04:05  4.2 | 05:00  4.9 $
+    10:30 -0.1 | only one   $
+    16:45  4.4 | ========== $
                |            $
     ~
     Feb      3 |            $
@@ -127,4 +127,60 @@ test "a heading that's too wide for a page that was only tried isn't a mistake" 
     `
   expect printed(source, three_days).starts_with("layout:4: for page 2, `February` is 8 wide")
   expect printed(source.replace("width 7", "width 8"), three_days).contains("\u{c}February\n")
+}
+
+const single_tides: [Str; 5] = [
+  "01-28 01:00 H 1", "01-29 02:00 H 2", "01-30 03:00 H 3", "01-31 04:00 H 4", "02-01 05:00 H 5",
+]
+
+test "a month's heading is carried to each new column, and separators never open one" {
+  source = `
+    width 18
+    height 7
+    columns 2
+    month heading
+      |{month:.3} {month.max(height)}{if continued then "+"}
+    between days
+      |-
+    between months
+      |=
+    tide
+      |{day}
+    column footing
+      if continues
+        |more...
+      end
+    `
+  expect shown(source, single_tides) == """
+    Jan 4     Jan 4+  $
+    28        31      $
+    -         =       $
+    29        Feb 5   $
+    -         1       $
+    30                $
+    more...           $
+    """
+}
+
+test "a month's heading isn't left at the foot of a column, and needn't be carried" {
+  source = "width 8\nheight 3\ncolumns 2\nmonth heading\nif not continued\n|\{month:.3}\nend\ntide\n|\{day}"
+  expect shown(source, single_tides) == """
+    Jan  30 $
+    28   31 $
+    29      $
+    ~
+    Feb     $
+    1       $
+            $
+    """
+}
+
+test "a month can start a new column or page" {
+  (start, expected) = each(
+    ("anywhere", "31   $\n1    $"),
+    ("column", "31 1 $\n     $"),
+    ("page", "31   $\n     $\n~\n1    $\n     $"),
+  )
+  source = "width 5\nheight 2\ncolumns 2\ngutter \" \"\nmonth starts {start}\ntide\n|\{day}"
+  expect shown(source, single_tides[3..]) == expected
 }

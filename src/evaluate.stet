@@ -12,7 +12,7 @@ const weekday_names: [Str; 7] = [
 ]
 
 // A band that has no single tide is given the first of its group, which it can't see.
-pub data Spot { tide: Size, page: Place? = none, column: Place? = none }
+pub data Spot { tide: Size, page: Place? = none, column: Place? = none, is_carried: Bool = false }
 
 pub fn Spot.its_page(self) -> Place { @page else panic("the layout's check lets no page in here") }
 
@@ -73,6 +73,11 @@ fn Evaluator.field(self, field: Field, spot: Spot) -> Value {
     :year => whole(tide.date.year)
     :column => whole(spot.its_column().number)
     :page => whole(spot.its_page().number)
+    :continued => :truth(spot.is_carried)
+    :continues => {
+      end = @tides_of(:column, spot).end
+      :truth(end < @timetable.month_of(end - 1).end)
+    }
   }
 }
 

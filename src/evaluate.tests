@@ -36,7 +36,7 @@ fn evaluated(source: Str, timetable: Timetable, spot: Spot) -> Value {
 
 test "every field" {
   expect Field.all.map(field => outcome(field.name)).join(" ")
-    == "04:05 4 5 4.25 high true false 2027-01-30 30 Saturday January 1 2027 2 7"
+    == "04:05 4 5 4.25 high true false 2027-01-30 30 Saturday January 1 2027 2 7 false true"
 }
 
 test "arithmetic is exact, and binds in the usual way" {

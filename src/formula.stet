@@ -38,6 +38,7 @@ pub table Need | phrase: Str {
   month        | "a single month"
   column       | "the column"
   page         | "the page"
+  carrying     | "whether a month's heading was carried"
   elsewhere    | "tides that may be on other pages"
 }
 
@@ -57,6 +58,8 @@ pub table Field | yields: Type | need: Need {
   year          | :number      | :month
   column        | :number      | :column
   page          | :number      | :page
+  continued     | :truth       | :carrying
+  continues     | :truth       | :column
 }
 
 pub type Family = fallback | logic | equality | order | arithmetic

@@ -2,6 +2,7 @@
 import ./band { Arm, Band, Step }
 import ./formula
 import ./mistake { Mistake, Problem }
+import ./paging { Start }
 import ./parser { Parser }
 import ./typeset { Measure }
 
@@ -11,6 +12,7 @@ pub data Layout {
   columns: Measure,
   gutter: Text,
   column_width: Measure,
+  month_starts: Start,
   bands: Map<Band, List<Step>>,
 }
 
@@ -20,6 +22,7 @@ data Draft {
   height: Measure? = none,
   columns: Measure? = none,
   gutter: Text? = none,
+  month_starts: Start? = none,
   bands: Map<Band, List<Step>> = Map(),
 }
 
@@ -52,7 +55,8 @@ fn Draft.finished(self) -> Layout {
     message: "a width of {width} has no room for {columns} columns and their gutters",
   }
 
-  Layout { width, height, columns, gutter, column_width, bands: @bands }
+  month_starts = @month_starts else :anywhere
+  Layout { width, height, columns, gutter, column_width, month_starts, bands: @bands }
 }
 
 fn missing(what: Str) -> Mistake {
@@ -96,6 +100,10 @@ fn Reader.setting(edit self) {
     gutter = @parser.literal()
     _ = typeset.width_of(gutter)
     set_once(edit @draft.gutter, gutter, "gutter")
+  } else if @parser.eat_phrase("month starts") {
+    start = Start.all.first_where(choice => @parser.eat(choice.name))
+      else fail @parser.expected("`anywhere`, `column` or `page`")
+    set_once(edit @draft.month_starts, start, "month starts")
   } else {
     fail @parser.expected("a setting, a `let` or the name of a band")
   }

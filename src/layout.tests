@@ -23,6 +23,8 @@ test "wrong settings are refused" {
   expect refusal_of(["columns 8"])
     == "in: a width of 20 has no room for 8 columns and their gutters"
   expect refusal_of(["gutter \"\t\""]) == "in:1: the control character U+0009 can't be printed"
+  expect refusal_of(["month starts soon"])
+    == "in:1: expected `anywhere`, `column` or `page`, but found `soon`"
   expect refusal_of(["width 9"]) == "in:2: `width` is given twice"
   expect refusal_of(["tide"]) == "in:4: `tide` is given twice"
   expect refusal_of(["|x"])
@@ -84,4 +86,10 @@ test "a page's bands may compare its tides with their month" {
     `|{page.list(date where top)} {page.count(top)} {page.max(day.count())}`,
     "end",
   ]) == "accepted"
+}
+
+test "only a month's heading can ask if it was carried" {
+  expect refusal_of(["month heading", "if continued", "end"]) == "accepted"
+  band = each(Band.all.filter(other => other != :month_heading))
+  expect refusal("{band.title}\nif continued\nend").starts_with("in:2: `continued` depends on")
 }

@@ -52,7 +52,9 @@ fn Press.column(edit self, page: Place, number: Int, column: Column, room: Size)
   place = Place { number, days: column.days }
   frame = @frame(:of_column(page, place))
   var days = List<Text>()
-  for day in column.days.start..column.days.end { days.append(@day(day, page, place)) }
+  for day in column.days.start..column.days.end {
+    days.append(@day(day, day == column.days.start, page, place))
+  }
 
   frame.above + days + @blank_lines(room_left(room, frame.height() + days.size)) + frame.below
 }
@@ -66,14 +68,29 @@ fn Press.blank_lines(self, count: Size) -> List<Text> {
 }
 
 // A month's heading goes with its first day, and its footing with its last, so that neither is
-// left alone in a column.
-pub fn Press.day(edit self, day: Size, page: Place?, column: Place?) -> List<Text> {
+// left alone in a column. The heading is carried to the top of each column that the month goes on
+// in.
+pub fn Press.day(
+  edit self,
+  day: Size,
+  opens_column: Bool,
+  page: Place? = none,
+  column: Place? = none,
+) -> List<Text> {
   tides = @timetable.days[day]
   month = @timetable.month_of(tides.start)
   spot = Spot { tide: tides.start, page, column }
+  opens_month = tides.start == month.start
 
   var lines = List<Text>()
-  if tides.start == month.start { lines.append(@band(:month_heading, spot)) }
+  if not opens_column {
+    lines.append(@band(if opens_month { :between_months } else { :between_days }, spot))
+  }
+
+  if opens_month or opens_column {
+    lines.append(@band(:month_heading, Spot { ..spot, is_carried: not opens_month }))
+  }
+
   lines.append(@band(:day_heading, spot))
   lines.append(@tides(tides, spot))
   lines.append(@band(:day_footing, spot))
