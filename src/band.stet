@@ -18,6 +18,7 @@ pub table Band   | title: Str       | scope: Scope {
   column_footing | "column footing" | :column
   page_heading   | "page heading"   | :page
   page_footing   | "page footing"   | :page
+  footnote       | "footnote"       | :page
 }
 
 // A band's body is a list of steps. Each `line` is a line of the layout, for messages.
@@ -26,21 +27,25 @@ pub type Step = print(line: Int, template: Template) | choose(List<Arm>)
 // One branch of an `if`. The first whose condition holds is taken.
 pub data Arm { line: Int, condition: Formula, steps: List<Step> }
 
+// It's printed on each page that has a tide that meets the condition, and those tides get the mark.
+// The mark is empty if the footnote has none.
+pub data Footnote { line: Int, mark: Text, condition: Formula, steps: List<Step> }
+
 type Access = denied | printing | deciding
 
 // Where a day lands depends on how many lines it has, so that can't depend on where it lands. Its
 // bands may print values of the column and the page, but may not choose their lines by them.
 table scope_access(scope: Scope, need: Need) -> Access {
-  :page         | :page            => :deciding
-  :page         | _                => :denied
-  _             | :elsewhere       => :deciding
-  :column       | :column or :page => :deciding
-  :column       | _                => :denied
-  :tide         | :tide            => :deciding
-  :tide or :day | :day             => :deciding
-  _             | :month           => :deciding
-  _             | :column or :page => :printing
-  _             | _                => :denied
+  :page         | :page               => :deciding
+  :page         | _                   => :denied
+  _             | :elsewhere          => :deciding
+  :column       | :column or :page    => :deciding
+  :column       | _                   => :denied
+  :tide         | :tide or :footnotes => :deciding
+  :tide or :day | :day                => :deciding
+  _             | :month              => :deciding
+  _             | :column or :page    => :printing
+  _             | _                   => :denied
 }
 
 fn Band.access(self, need: Need) -> Access {
@@ -68,4 +73,10 @@ pub fn Band.check_condition(self, condition: Formula) {
       }
     }
   }
+}
+
+// Footnotes take room from a page, so whether a tide has one is settled before it lands anywhere.
+pub fn check_footnote_condition(condition: Formula) {
+  condition.must_be(:truth, "when")
+  condition.must_follow_from_tide("after `when`")
 }

@@ -184,3 +184,67 @@ test "a month can start a new column or page" {
   source = "width 5\nheight 2\ncolumns 2\ngutter \" \"\nmonth starts {start}\ntide\n|\{day}"
   expect shown(source, single_tides[3..]) == expected
 }
+
+test "a footnote is on just the pages whose tides it's about" {
+  source = `
+    width 14
+    height 7
+    tide
+      |{day:2} {time}{marks}
+    footnote "*" when height < 0
+      |below datum
+      |by {-page.min(height)}
+    footnote "†" when height == month.max(height) or height < 0
+      |extreme
+    footnote when month_number == 2
+      |Ice is likely
+    page footing
+      |p{page}
+    `
+  expect shown(source, three_days) == """
+    30 04:05      $
+    30 10:30*†    $
+    30 16:45      $
+    * below datum $
+      by 0.1      $
+    † extreme     $
+    p1            $
+    ~
+    31 05:00†     $
+     1 00:10      $
+     1 06:20†     $
+                  $
+    † extreme     $
+    Ice is likely $
+    p2            $
+    """
+}
+
+test "a day that fits only without its footnote moves on, and takes the footnote with it" {
+  source = `
+    width 7
+    height 3
+    page heading
+      |to {page.last(day)}
+    tide
+      |{day}{marks}
+    footnote "*" when day == 29
+      |note
+    `
+  expect shown(source, single_tides[..2]) == """
+    to 28  $
+    28     $
+           $
+    ~
+    to 29  $
+    29*    $
+    * note $
+    """
+}
+
+test "a mark is never left without its footnote" {
+  source = "width 3\nheight 9\ntide\n|x\nfootnote \"*\" when low\nif page > 1\n|x\nend"
+  expect printed(source, three_days) == "layout:5: for page 1, this mark has no footnote"
+  expect printed(source.replace("*", "***"), three_days)
+    == "layout:5: this mark is wider than the page"
+}

@@ -1,5 +1,6 @@
 // Works out a formula's value at one spot in the booklet.
 import time
+import ./band { Footnote }
 import ./formula { Field, Formula, Group, Operator, Total, Value }
 import ./mistake { Problem }
 import ./number { Number }
@@ -22,11 +23,17 @@ pub fn Spot.its_column(self) -> Place {
 
 // Each total's latest value is kept by its id. Without that, a tide band that looks at its whole
 // month or booklet would go through all of it again for each tide.
-pub type Evaluator { timetable: read Timetable, latest: Map<Int, KnownTotal> = Map() }
+pub type Evaluator {
+  timetable: read Timetable,
+  footnotes: [Footnote],
+  latest: Map<Int, KnownTotal> = Map(),
+}
 
 data KnownTotal { tides: Span, value: Value }
 
-pub fn Evaluator.new(timetable: Timetable) -> Evaluator { Evaluator { timetable } }
+pub fn Evaluator.new(timetable: Timetable, footnotes: [Footnote]) -> Evaluator {
+  Evaluator { timetable, footnotes }
+}
 
 // A test that's nothing doesn't hold.
 pub fn Evaluator.holds(edit self, condition: Formula, spot: Spot) -> Bool {
@@ -55,7 +62,7 @@ pub fn Evaluator.value(edit self, formula: Formula, spot: Spot) -> Value {
   }
 }
 
-fn Evaluator.field(self, field: Field, spot: Spot) -> Value {
+fn Evaluator.field(edit self, field: Field, spot: Spot) -> Value {
   tide = @timetable.tides[spot.tide]
   match field {
     :time => :text(tide.clock())
@@ -73,6 +80,15 @@ fn Evaluator.field(self, field: Field, spot: Spot) -> Value {
     :year => whole(tide.date.year)
     :column => whole(spot.its_column().number)
     :page => whole(spot.its_page().number)
+    :marks => {
+      footnotes = @footnotes
+      var marks = ""
+      for footnote in footnotes {
+        if @holds(footnote.condition, spot) { marks.add(footnote.mark) }
+      }
+
+      :text(marks)
+    }
     :continued => :truth(spot.is_carried)
     :continues => {
       end = @tides_of(:column, spot).end

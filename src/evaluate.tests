@@ -27,7 +27,7 @@ fn outcome(source: Str) -> Text {
 }
 
 fn evaluated(source: Str, timetable: Timetable, spot: Spot) -> Value {
-  var reader = Parser(), evaluator = Evaluator(timetable)
+  var reader = Parser(), evaluator = Evaluator(timetable, [])
   reader.begin(source)
   parsed = reader.formula()
   reader.finish()
@@ -36,7 +36,7 @@ fn evaluated(source: Str, timetable: Timetable, spot: Spot) -> Value {
 
 test "every field" {
   expect Field.all.map(field => outcome(field.name)).join(" ")
-    == "04:05 4 5 4.25 high true false 2027-01-30 30 Saturday January 1 2027 2 7 false true"
+    == "04:05 4 5 4.25 high true false 2027-01-30 30 Saturday January 1 2027 2 7  false true"
 }
 
 test "arithmetic is exact, and binds in the usual way" {

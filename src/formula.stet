@@ -38,6 +38,7 @@ pub table Need | phrase: Str {
   month        | "a single month"
   column       | "the column"
   page         | "the page"
+  footnotes    | "a single tide's footnotes"
   carrying     | "whether a month's heading was carried"
   elsewhere    | "tides that may be on other pages"
 }
@@ -58,6 +59,7 @@ pub table Field | yields: Type | need: Need {
   year          | :number      | :month
   column        | :number      | :column
   page          | :number      | :page
+  marks         | :text        | :footnotes
   continued     | :truth       | :carrying
   continues     | :truth       | :column
 }
@@ -165,6 +167,15 @@ pub fn Formula.must_be(self, wanted: Type, user: Str) {
   }
 }
 
+// Checks that the formula has a value for any tide, with no knowledge of the bands or the pages.
+pub fn Formula.must_follow_from_tide(self, position: Str) {
+  for need, cause in @needs {
+    if need is not :tide | :day | :month | :elsewhere {
+      fail Problem { message: "`{cause}` depends on {need.phrase}, so it can't be {position}" }
+    }
+  }
+}
+
 fn Formula.must_match(self, other: Formula, user: Str) {
   if @yields != other.yields {
     fail Problem { message: "`{user}` can't mix {@yields.phrase} with {other.yields.phrase}" }
@@ -236,11 +247,7 @@ pub fn of_total(total: Total) -> Formula {
   total.filter.must_be(:truth, "where")
   yields = total_type(total.summary, total.subject, name)
   inner = branch(:total(total), yields, [total.subject, total.filter])
-  for need, cause in inner.needs {
-    if need is not :tide | :day | :month | :elsewhere {
-      fail Problem { message: "`{cause}` depends on {need.phrase}, so it can't be inside `{name}`" }
-    }
-  }
+  inner.must_follow_from_tide("inside `{name}`")
 
   var needs: Needs = Map()
   if total.group.need is some(need) { needs[need] = name }

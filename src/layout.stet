@@ -1,5 +1,5 @@
 // Reads a layout: the page's size, named formulas and the bands.
-import ./band { Arm, Band, Step }
+import ./band { Arm, Band, Footnote, Step, check_footnote_condition }
 import ./formula
 import ./mistake { Mistake, Problem }
 import ./paging { Start }
@@ -13,7 +13,8 @@ pub data Layout {
   gutter: Text,
   column_width: Measure,
   month_starts: Start,
-  bands: Map<Band, List<Step>>,
+  bands: Map<Band, List<Step>>,  // all but the footnotes
+  footnotes: List<Footnote>,
 }
 
 // What the layout has said so far.
@@ -24,6 +25,7 @@ data Draft {
   gutter: Text? = none,
   month_starts: Start? = none,
   bands: Map<Band, List<Step>> = Map(),
+  footnotes: List<Footnote> = [],
 }
 
 // The parser is on line number `line`, which is never blank or a comment.
@@ -56,7 +58,16 @@ fn Draft.finished(self) -> Layout {
   }
 
   month_starts = @month_starts else :anywhere
-  Layout { width, height, columns, gutter, column_width, month_starts, bands: @bands }
+  Layout {
+    width,
+    height,
+    columns,
+    gutter,
+    column_width,
+    month_starts,
+    bands: @bands,
+    footnotes: @footnotes,
+  }
 }
 
 fn missing(what: Str) -> Mistake {
@@ -78,11 +89,13 @@ fn Reader.advance(edit self) {
 fn Reader.statements(edit self) {
   @advance()
   while not @is_at_end() {
-    if @eat_band_title() is some(band) {
-      @band(band)
-    } else {
-      @setting()
-      @advance()
+    match @eat_band_title() {
+      some(:footnote) => @footnote()
+      some(band) => @band(band)
+      none => {
+        @setting()
+        @advance()
+      }
     }
   }
 }
@@ -129,6 +142,23 @@ fn Reader.band(edit self, band: Band) {
   @advance()
   steps = @steps(band)
   @draft.bands[band] = steps
+}
+
+// Reads what follows the word, as in `footnote "*" when height < 0`.
+fn Reader.footnote(edit self) {
+  line = @line
+  mark: Text = if @parser.is_at_quote() { @parser.literal() } else { "" }
+  _ = typeset.width_of(mark)
+  if not mark.is_empty() and @draft.footnotes.any(other => other.mark == mark) {
+    fail given_twice(mark)
+  }
+
+  @parser.demand("when")
+  condition = @parser.formula()
+  check_footnote_condition(condition)
+  @advance()
+  steps = @steps(:footnote)
+  @draft.footnotes.push(Footnote { line, mark, condition, steps })
 }
 
 // Reads up to the first line that's neither printed nor an `if`.

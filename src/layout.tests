@@ -6,6 +6,11 @@ fn refusal(text: Str) -> Text {
 // The lines come first, so that their numbers start from 1.
 fn refusal_of(lines: [Str]) -> Text { refusal("{lines.join("\n")}\nwidth 20\nheight 9\ntide\n|x") }
 
+// Returns the line that begins a band.
+fn opening(band: Band) -> Text {
+  if band == :footnote { "footnote when low" } else { band.title }
+}
+
 test "settings, with comments and blank lines" {
   layout =
     read("\u{feff}# Sizes\r\nwidth 21 # cells\r\n\r\nheight 9\ncolumns 2\ngutter \" │\"\ntide")
@@ -74,8 +79,9 @@ test "a page's bands can't describe tides that are on other pages" {
     ("date", "`date` depends on a single day"),
     ("column.count()", "`column.count` depends on the column"),
   )
-  band = each("page heading", "page footing")
-  expect refusal_of([band, "|\{{text}}"]) == "in:2: {cause}, so it can't be in `{band}`"
+  band = each(Band.page_heading, Band.page_footing, Band.footnote)
+  expect refusal_of([opening(band), "|\{{text}}"])
+    == "in:2: {cause}, so it can't be in `{band.title}`"
 }
 
 test "a page's bands may compare its tides with their month" {
@@ -91,5 +97,19 @@ test "a page's bands may compare its tides with their month" {
 test "only a month's heading can ask if it was carried" {
   expect refusal_of(["month heading", "if continued", "end"]) == "accepted"
   band = each(Band.all.filter(other => other != :month_heading))
-  expect refusal("{band.title}\nif continued\nend").starts_with("in:2: `continued` depends on")
+  expect refusal("{opening(band)}\nif continued\nend").starts_with("in:2: `continued` depends on")
+}
+
+test "a wrong footnote is refused" {
+  expect refusal_of([`footnote "*" when low`, `footnote "*" when high`])
+    == "in:2: `*` is given twice"
+  expect refusal_of([`footnote "*" when 1`]) == "in:1: `when` takes a test, and not a number"
+  expect refusal_of([`footnote when page == 1`])
+    == "in:1: `page` depends on the page, so it can't be after `when`"
+}
+
+test "a footnote can't depend on its own mark" {
+  expect refusal_of([`footnote "*" when marks == ""`]).starts_with("in:1: `marks` depends on")
+  expect refusal_of([`footnote "*" when day.any(marks == "")`])
+    .starts_with("in:1: `marks` depends on")
 }

@@ -51,6 +51,8 @@ pub fn Parser.demand(edit self, token: Str) {
 
 pub fn Parser.is_finished(edit self) -> Bool { @input.skip_to_token() is none }
 
+pub fn Parser.is_at_quote(edit self) -> Bool { @input.skip_to_token() is some('"') }
+
 pub fn Parser.finish(edit self) {
   if not @is_finished() { fail @expected("the end of the line") }
 }

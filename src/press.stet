@@ -1,6 +1,8 @@
 // Runs a layout's bands over the tides, and gives the lines of a day, a column or a page.
-import ./band { Band, Scope, Step }
+import unicode
+import ./band { Band, Footnote, Scope, Step }
 import ./evaluate { Evaluator, Spot }
+import ./formula { Formula }
 import ./layout { Layout }
 import ./mistake { Mistake, Problem }
 import ./paging { Column, Frame, Page, Place }
@@ -16,7 +18,7 @@ pub type Pass = measuring | printing
 pub type Press { layout: read Layout, timetable: read Timetable, evaluator: Evaluator, pass: Pass }
 
 pub fn Press.new(layout: Layout, timetable: Timetable, pass: Pass) -> Press {
-  Press { layout, timetable, evaluator: Evaluator(timetable), pass }
+  Press { layout, timetable, evaluator: Evaluator(timetable, layout.footnotes), pass }
 }
 
 // The lines that go above and below a page's columns, or a column's days.
@@ -28,13 +30,49 @@ pub fn Press.frame(edit self, frame: Frame) -> FrameLines {
   match frame {
     :of_page(page) => {
       spot = Spot { tide: @timetable.tides_in(page.days).start, page }
-      FrameLines { above: @band(:page_heading, spot), below: @band(:page_footing, spot) }
+      below = @footnotes(spot) + @band(:page_footing, spot)
+      FrameLines { above: @band(:page_heading, spot), below }
     }
     :of_column(page, column) => {
       spot = Spot { tide: @timetable.tides_in(column.days).start, page, column }
       FrameLines { above: @band(:column_heading, spot), below: @band(:column_footing, spot) }
     }
   }
+}
+
+fn Press.footnotes(edit self, page: Spot) -> List<Text> {
+  layout = @layout
+  tides = @timetable.tides_in(page.its_page().days)
+  var lines = List<Text>()
+  for footnote in layout.footnotes {
+    if @applies(footnote, tides) { lines.append(@footnote(footnote, page)) }
+  }
+
+  lines
+}
+
+fn Press.applies(edit self, footnote: Footnote, tides: Span) -> Bool {
+  for tide in tides.start..tides.end {
+    if @holds(footnote.condition, footnote.line, :tide, Spot { tide }) { return true }
+  }
+
+  false
+}
+
+// The mark is set before the first line, and the other lines are indented to match.
+fn Press.footnote(edit self, footnote: Footnote, page: Spot) -> List<Text> {
+  if footnote.mark.is_empty() { return @run(footnote.steps, :page, page, @layout.width) }
+
+  label = "{footnote.mark} "
+  indent = unicode.display_width(label)
+  width = Size.of(@layout.width - indent)
+    else fail Mistake { line: footnote.line, message: "this mark is wider than the page" }
+  lines = @run(footnote.steps, :page, page, width)
+  if @is_missing(lines) {
+    fail @blame(Problem { message: "this mark has no footnote" }, footnote.line, :page, page)
+  }
+
+  typeset.with_margin([label], indent, lines, width)
 }
 
 pub fn Press.page(edit self, number: Int, page: Page) -> List<Text> {
@@ -107,11 +145,15 @@ fn Press.tides(edit self, tides: Span, day: Spot) -> List<Text> {
 // No layout is allowed to leave a tide out.
 fn Press.tide(edit self, spot: Spot) -> List<Text> {
   lines = @band(:tide, spot)
-  if @pass == :printing and lines.all(line => line.is_blank()) {
+  if @is_missing(lines) {
     fail Mistake { line: none, message: "`tide` prints nothing for {@subject(:tide, spot)}" }
   }
 
   lines
+}
+
+fn Press.is_missing(self, lines: [Text]) -> Bool {
+  @pass == :printing and lines.all(line => line.is_blank())
 }
 
 fn Press.band(edit self, band: Band, spot: Spot) -> List<Text> {
@@ -133,11 +175,7 @@ fn Press.run(edit self, steps: [Step], scope: Scope, spot: Spot, width: Size) ->
         fail @blame(problem, line, scope, spot)
       })
       :choose(arms) => for arm in arms {
-        is_taken = @evaluator.holds(arm.condition, spot) catch problem {
-          fail @blame(problem, arm.line, scope, spot)
-        }
-
-        if is_taken {
+        if @holds(arm.condition, arm.line, scope, spot) {
           lines.append(@run(arm.steps, scope, spot, width))
           break
         }
@@ -146,6 +184,10 @@ fn Press.run(edit self, steps: [Step], scope: Scope, spot: Spot, width: Size) ->
   }
 
   lines
+}
+
+fn Press.holds(edit self, condition: Formula, line: Int, scope: Scope, spot: Spot) -> Bool {
+  @evaluator.holds(condition, spot) catch problem { fail @blame(problem, line, scope, spot) }
 }
 
 fn Press.set(edit self, template: Template, spot: Spot, width: Size) -> Text {

@@ -21,7 +21,7 @@ pub fn Parser.template(edit self) -> Template {
 fn Parser.fill(edit self) -> Text {
   @demand("\{")
   @demand("fill")
-  character: Text = if @input.skip_to_token() is some('"') { @literal() } else { " " }
+  character: Text = if @is_at_quote() { @literal() } else { " " }
   if character.char_count() != 1 or typeset.width_of(character) != 1 {
     fail Problem { message: "`fill` takes one character of ordinary width" }
   }

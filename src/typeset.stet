@@ -87,3 +87,15 @@ pub fn side_by_side(blocks: [List<Text>], gutter: Str, width: Size) -> List<Text
     unicode.pad_end(blocks.map(block => block[row][..]).join(gutter), width)
   })
 }
+
+// Sets a margin to the left of a body. The shorter of the two is made up with blank lines.
+pub fn with_margin(
+  margin: [Text],
+  margin_width: Size,
+  body: [Text],
+  body_width: Size,
+) -> List<Text> {
+  List.filled_by(max(margin.size, body.size), row => {
+    (margin.get(row) else blank(margin_width)) + (body.get(row) else blank(body_width))
+  })
+}
