@@ -9,6 +9,7 @@ pub type Scope = tide | day | month | column | page
 pub table Band   | title: Str       | scope: Scope {
   tide           | "tide"           | :tide
   day_heading    | "day heading"    | :day
+  day_margin     | "day margin"     | :day
   day_footing    | "day footing"    | :day
   month_heading  | "month heading"  | :month
   month_footing  | "month footing"  | :month

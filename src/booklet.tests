@@ -248,3 +248,27 @@ test "a mark is never left without its footnote" {
   expect printed(source.replace("*", "***"), three_days)
     == "layout:5: this mark is wider than the page"
 }
+
+test "tides go across beside the day's margin, and take more rows when there are more of them" {
+  source = `
+    width 17
+    height 7
+    day margin 4
+      |{day}
+      |{weekday:.3}
+    tide across 2
+      |{time}
+      if height < 0
+        |dries
+      end
+    `
+  expect shown(source, three_days) == """
+    30  04:05 10:30  $
+    Sat       dries  $
+        16:45        $
+    31  05:00        $
+    Sun              $
+    1   00:10 06:20  $
+    Mon              $
+    """
+}

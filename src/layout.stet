@@ -12,9 +12,21 @@ pub data Layout {
   columns: Measure,
   gutter: Text,
   column_width: Measure,
+  margin_width: Size,  // of `day margin`, or 0 if there is none
+  tides_across: Measure,
+  tide_width: Measure,
   month_starts: Start,
   bands: Map<Band, List<Step>>,  // all but the footnotes
   footnotes: List<Footnote>,
+}
+
+// Returns how wide each of the band's lines is.
+pub fn Layout.width_of(self, band: Band) -> Size {
+  match band {
+    :tide => @tide_width
+    :day_margin => @margin_width
+    else => if band.scope == :page { @width } else { @column_width }
+  }
 }
 
 // What the layout has said so far.
@@ -23,6 +35,8 @@ data Draft {
   height: Measure? = none,
   columns: Measure? = none,
   gutter: Text? = none,
+  margin_width: Size = 0,
+  tides_across: Measure = 1,
   month_starts: Start? = none,
   bands: Map<Band, List<Step>> = Map(),
   footnotes: List<Footnote> = [],
@@ -57,6 +71,12 @@ fn Draft.finished(self) -> Layout {
     message: "a width of {width} has no room for {columns} columns and their gutters",
   }
 
+  tide_width = Measure.of((column_width - @margin_width) / @tides_across) else fail Mistake {
+    line: none,
+    message: "a column that's {column_width} wide has no room for a margin of {@margin_width} "
+      + "and {@tides_across.with_noun("tide", "tides")} across",
+  }
+
   month_starts = @month_starts else :anywhere
   Layout {
     width,
@@ -64,6 +84,9 @@ fn Draft.finished(self) -> Layout {
     columns,
     gutter,
     column_width,
+    margin_width: @margin_width,
+    tides_across: @tides_across,
+    tide_width,
     month_starts,
     bands: @bands,
     footnotes: @footnotes,
@@ -139,6 +162,8 @@ fn Reader.eat_band_title(edit self) -> Band? {
 
 fn Reader.band(edit self, band: Band) {
   if @draft.bands.has(band) { fail given_twice(band.title) }
+  if band == :day_margin { @draft.margin_width = @parser.measure() }
+  if band == :tide and @parser.eat("across") { @draft.tides_across = @parser.measure() }
   @advance()
   steps = @steps(band)
   @draft.bands[band] = steps

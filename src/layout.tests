@@ -8,7 +8,11 @@ fn refusal_of(lines: [Str]) -> Text { refusal("{lines.join("\n")}\nwidth 20\nhei
 
 // Returns the line that begins a band.
 fn opening(band: Band) -> Text {
-  if band == :footnote { "footnote when low" } else { band.title }
+  match band {
+    :footnote => "footnote when low"
+    :day_margin => "day margin 3"
+    else => band.title
+  }
 }
 
 test "settings, with comments and blank lines" {
@@ -112,4 +116,10 @@ test "a footnote can't depend on its own mark" {
   expect refusal_of([`footnote "*" when marks == ""`]).starts_with("in:1: `marks` depends on")
   expect refusal_of([`footnote "*" when day.any(marks == "")`])
     .starts_with("in:1: `marks` depends on")
+}
+
+test "the margin and the tides have to fit in a column" {
+  expect read("width 9\nheight 9\nday margin 3\ntide across 6").tide_width == 1
+  expect refusal("width 9\nheight 9\nday margin 3\ntide across 7")
+    == "in: a column that's 9 wide has no room for a margin of 3 and 7 tides across"
 }

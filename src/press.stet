@@ -81,9 +81,10 @@ pub fn Press.page(edit self, number: Int, page: Page) -> List<Text> {
   room = room_left(@layout.height, frame.height())
   var columns = List<List<Text>>()
   for at, column in page.columns { columns.push(@column(place, at + 1, column, room)) }
-  columns.grow_to(@layout.columns, @blank_lines(room))
+  columns.grow_to(@layout.columns, [])
 
-  frame.above + typeset.side_by_side(columns, @layout.gutter, @layout.width) + frame.below
+  body = typeset.side_by_side(columns, @layout.column_width, @layout.gutter, @layout.width)
+  frame.above + body + frame.below
 }
 
 fn Press.column(edit self, page: Place, number: Int, column: Column, room: Size) -> List<Text> {
@@ -136,10 +137,19 @@ pub fn Press.day(
   lines
 }
 
+// A day has as many rows as its tides need, and its margin goes beside them.
 fn Press.tides(edit self, tides: Span, day: Spot) -> List<Text> {
+  across = @layout.tides_across
+  width = @layout.column_width - @layout.margin_width
   var lines = List<Text>()
-  for tide in tides.start..tides.end { lines.append(@tide(Spot { ..day, tide })) }
-  lines
+  for first in tides.start..tides.end by across {
+    var row = List<List<Text>>()
+    for tide in first..min(first + across, tides.end) { row.push(@tide(Spot { ..day, tide })) }
+    lines.append(typeset.side_by_side(row, @layout.tide_width, "", width))
+  }
+
+  margin = @band(:day_margin, day)
+  typeset.with_margin(margin, @layout.margin_width, lines, width)
 }
 
 // No layout is allowed to leave a tide out.
@@ -159,12 +169,7 @@ fn Press.is_missing(self, lines: [Text]) -> Bool {
 fn Press.band(edit self, band: Band, spot: Spot) -> List<Text> {
   layout = @layout
   steps = layout.bands.get(band) else return []
-  @run(
-    steps,
-    band.scope,
-    spot,
-    if band.scope == :page { layout.width } else { layout.column_width },
-  )
+  @run(steps, band.scope, spot, layout.width_of(band))
 }
 
 fn Press.run(edit self, steps: [Step], scope: Scope, spot: Spot, width: Size) -> List<Text> {

@@ -79,14 +79,23 @@ pub fn set_line(texts: [Text], fills: [Text], width: Size) -> Text {
   line + blank(spare)
 }
 
-// Joins blocks of the same height, line by line, and pads each line to `width`.
-pub fn side_by_side(blocks: [List<Text>], gutter: Str, width: Size) -> List<Text> {
-  require blocks.size > 0 and blocks.all(block => block.size == blocks[0].size)
+// Joins blocks line by line, and pads each line to `width`. Short blocks end in blank lines.
+pub fn side_by_side(
+  blocks: [List<Text>],
+  block_width: Size,
+  gutter: Str,
+  width: Size,
+) -> List<Text> {
+  var height = 0
+  for block in blocks { height = max(height, block.size) }
 
-  List.filled_by(blocks[0].size, row => {
-    unicode.pad_end(blocks.map(block => block[row][..]).join(gutter), width)
+  spare = width - blocks.size * block_width - (blocks.size - 1) * unicode.display_width(gutter)
+  List.filled_by(height, row => {
+    blocks.map(block => line_or_blank(block, row, block_width)).join(gutter) + blank(spare)
   })
 }
+
+fn line_or_blank(block: [Text], row: Size, width: Size) -> Text { block.get(row) else blank(width) }
 
 // Sets a margin to the left of a body. The shorter of the two is made up with blank lines.
 pub fn with_margin(
@@ -96,6 +105,6 @@ pub fn with_margin(
   body_width: Size,
 ) -> List<Text> {
   List.filled_by(max(margin.size, body.size), row => {
-    (margin.get(row) else blank(margin_width)) + (body.get(row) else blank(body_width))
+    line_or_blank(margin, row, margin_width) + line_or_blank(body, row, body_width)
   })
 }
