@@ -4,7 +4,7 @@ import ./predictions
 fn printed(source: Str, tides: [Str]) -> Text {
   rows = tides.map(tide => "2027-{tide.replace(" ", ",")}\n").join("")
   {
-    timetable = Timetable(predictions.read("date,time,kind,height\n{rows}"))
+    timetable = Timetable(predictions.read("date,time,kind,height\n{rows}").tides)
     typeset(layout.read(source), timetable)
   } catch e {
     e.in_file("layout")

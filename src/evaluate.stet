@@ -44,6 +44,7 @@ pub fn Evaluator.value(edit self, formula: Formula, spot: Spot) -> Value {
   match formula.node {
     :constant(value) => value
     :field(field) => @field(field, spot)
+    :extra(column) => :text(@timetable.tides[spot.tide].extras[column])
     :negation(operand) => :truth(not @holds(operand, spot))
     :binary(operator, left, right) => @binary(operator, left, right, spot)
     :choice(condition, when_true, when_false) => if @holds(condition, spot) {

@@ -13,7 +13,7 @@ const sample = """
 
 // Works out a formula for the first tide, in a column with one day on a page with two.
 fn outcome(source: Str) -> Text {
-  timetable = Timetable(predictions.read(sample)) catch _ { panic("the sample is valid") }
+  timetable = Timetable(predictions.read(sample).tides) catch _ { panic("the sample is valid") }
   page = Place { number: 7, days: Span { start: 0, end: 2 } }
   column = Place { number: 2, days: Span { start: 0, end: 1 } }
   spot = Spot { tide: 0, page, column }

@@ -121,6 +121,7 @@ pub data Total {
 pub type Node =
   | constant(Value)
   | field(Field)
+  | extra(column: Size)
   | negation(Formula)
   | binary(Operator, Formula, Formula)
   | choice(condition: Formula, when_true: Formula, when_false: Formula)
@@ -190,6 +191,13 @@ pub fn of_field(field: Field) -> Formula {
   var needs: Needs = Map()
   needs[field.need] = field.name
   Formula { node: Frozen.of(:field(field)), yields: field.yields, needs }
+}
+
+// `column` is a position among the predictions' extra columns.
+pub fn of_extra(column: Size, name: Str) -> Formula {
+  var needs: Needs = Map()
+  needs[:tide] = "tide.{name}"
+  Formula { node: Frozen.of(:extra(column)), yields: :text, needs }
 }
 
 pub fn negation(operand: Formula) -> Formula {

@@ -45,8 +45,20 @@ data Draft {
 // The parser is on line number `line`, which is never blank or a comment.
 type Reader { lines: List<Str>, line: Int = 0, parser: Parser, draft: Draft = Draft {} }
 
-pub fn read(text: Str) -> Layout {
-  var reader = Reader { lines: text.lines(), parser: Parser() }
+// What a layout can name besides its own formulas, so that several harbors can share it.
+pub data Given {
+  texts: List<(Text, Text)> = [],  // each name and its text, from the command line
+  extra_columns: List<Text> = [],
+}
+
+pub fn read(text: Str, given: Given = Given {}) -> Layout {
+  var reader = Reader { lines: text.lines(), parser: Parser(given.extra_columns) }
+  for (name, value) in given.texts {
+    reader.parser.define(name, formula.of_text(value)) catch problem {
+      fail Mistake { line: none, message: "in --set, {problem.message}" }
+    }
+  }
+
   reader.statements() catch e {
     match e {
       Problem(problem) => fail problem.at(reader.line)

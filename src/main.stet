@@ -4,16 +4,22 @@ import io
 import system
 import ./booklet
 import ./layout
+import ./mistake { Mistake }
 import ./predictions
 import ./timetable { Timetable }
 
 // Sets tide predictions into fixed-width pages, and prints them.
 data Options {
-  layout: cli.File,       // the page's size and its bands
-  predictions: cli.File,  // a CSV file with date, time, kind and height columns
+  layout: cli.File,               // the page's size and its bands
+  predictions: cli.File,          // a CSV file with date, time, kind and height columns
+  assignments: List<Assignment>,  // give the layout a text, such as the harbor's name
 }
 
-Options is cli.Cli { layout as "LAYOUT", predictions as "PREDICTIONS" }
+type Assignment = Text where it.contains("="), "should be NAME=TEXT"
+
+Options is cli.Cli {
+  layout as "LAYOUT", predictions as "PREDICTIONS", assignments as "--set NAME=TEXT"
+}
 
 // Each case holds the message for the user.
 type Failure = refused(Text) | read_failed(Text) | write_failed(Text)
@@ -22,17 +28,27 @@ fn read_file(file: cli.File) -> Text {
   io.read_text(file.path()) catch e { fail Failure.read_failed("{e}") }
 }
 
+fn blaming<T>(file: cli.File, work: fn() -> T fails Mistake) -> T {
+  work() catch mistake { fail Failure.refused(mistake.in_file(file.text())) }
+}
+
+fn split(assignment: Assignment) -> (Text, Text) {
+  (name, some(text)) = assignment.cut('=') else panic("an assignment has an equals sign")
+  (name, text)
+}
+
 // The whole booklet is made before any of it is printed, so a mistake leaves no partial one.
 fn run(options: Options) {
   layout_text = read_file(options.layout)
   predictions_text = read_file(options.predictions)
-  timetable = Timetable(predictions.read(predictions_text)) catch mistake {
-    fail Failure.refused(mistake.in_file(options.predictions.text()))
+  supplied = blaming(options.predictions, () => predictions.read(predictions_text))
+  timetable = blaming(options.predictions, () => Timetable(supplied.tides))
+  given = layout.Given {
+    texts: options.assignments.map(split),
+    extra_columns: supplied.extra_columns,
   }
 
-  pages = booklet.typeset(layout.read(layout_text), timetable) catch mistake {
-    fail Failure.refused(mistake.in_file(options.layout.text()))
-  }
+  pages = blaming(options.layout, () => booklet.typeset(layout.read(layout_text, given), timetable))
 
   io.with_stdout(print => print(pages)) catch e {
     fail Failure.write_failed("the output is incomplete: {e}")

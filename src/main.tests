@@ -69,3 +69,39 @@ test "a reader that goes away ends the tool with 141" with scenarios {
     expect process.wait_for_exit(1m) == 141
   })
 }
+
+const shared_layout = `
+  width 16
+  height 2
+  page heading
+    |{harbor}
+  tide
+    |{time} {tide.moon}
+  `
+
+test "a layout can use texts from --set, and the predictions' extra columns" with scenarios {
+  with_tool(() => {
+    write_file("shared.bands", shared_layout)
+    write_file("moon.csv", "date,Moon,time,kind,height,\n2027-01-22,full,04:12,H,4,")
+    expect run_command("shared.bands moon.csv --set harbor=A=\{B}")
+      == CommandResult { stdout: "A=\{B}           \n04:12 full      \n" }
+
+    expect run_command("shared.bands moon.csv")
+      == refused("shared.bands:4: nothing is named `harbor`")
+    expect run_command("shared.bands tides.csv --set harbor=A")
+      == refused("shared.bands:6: the predictions have no extra column named `moon`")
+    expect run_command("plain.bands tides.csv --set year=1")
+      == refused("plain.bands: in --set, the name `year` is already taken")
+    expect run_command("plain.bands tides.csv --set harbor").exit_code == 2
+  })
+}
+
+test "a line break in a cell can't spoil a page" with scenarios {
+  with_tool(() => {
+    write_file("shared.bands", shared_layout)
+    write_file("moon.csv", "date,time,kind,height,moon\n2027-01-22,04:12,H,4,\"a\nb\"")
+    expect run_command("shared.bands moon.csv --set harbor=A") == refused(
+      "shared.bands:6: for the tide at 2027-01-22 04:12, the control character U+000a can't be printed"
+    )
+  })
+}

@@ -18,10 +18,11 @@ const keywords: [Str; 11] = [
 pub type Parser {
   input: scan.Scanner = scan.new(""),
   names: Map<Text, Formula> = Map(),
+  extra_columns: List<Text>,
   total_count: Int = 0,
 }
 
-pub fn Parser.new() -> Parser { Parser {} }
+pub fn Parser.new(extra_columns: [Text] = []) -> Parser { Parser { extra_columns } }
 
 pub fn Parser.begin(edit self, line: Str) {
   from line
@@ -71,7 +72,7 @@ pub fn Parser.definition(edit self) {
   @define(name, value)
 }
 
-fn Parser.define(edit self, name: Str, value: Formula) {
+pub fn Parser.define(edit self, name: Str, value: Formula) {
   if not (name.get(0) is some(first)
       and first.is_letter()
       and name.bytes.all(b => name_bytes.has(b))) {
@@ -157,10 +158,18 @@ fn Parser.named(edit self) -> Formula {
   if name.is_empty() { fail @expected("a value") }
   if Group.from_name(name) is some(group) and @input.eat(".") { return @total(group) }
 
+  if name == "tide" and @input.eat(".") { return @extra() }
   if @names.get(name) is some(defined) { return defined }
 
   field = Field.from_name(name) else fail Problem { message: "nothing is named `{name}`" }
   formula.of_field(field)
+}
+
+fn Parser.extra(edit self) -> Formula {
+  name = @input.eat_while(name_bytes).lower_ascii()
+  column = @extra_columns.find(name)
+    else fail Problem { message: "the predictions have no extra column named `{name}`" }
+  formula.of_extra(column, name)
 }
 
 // Reads what follows the dot, as in `list(day where height < 0, " and ")`.

@@ -5,6 +5,7 @@ import ./mistake { Mistake }
 import ./number { Number }
 
 const minutes_per_day = 24 * 60
+const required_columns: [Str; 4] = ["date", "time", "kind", "height"]
 
 pub type Kind = high | low
 pub type MinuteOfDay = Int where 0 <= it < minutes_per_day
@@ -16,8 +17,13 @@ pub data Tide {
   offset: OffsetMinutes?,  // how far those clocks are ahead of UTC, if the row says
   kind: Kind,
   height: Number,
+  extras: List<Text>,  // a cell for each of the extra columns
   line: Int,
 }
+
+// The tides are in the order of their rows. Extra columns, such as a moon's phase, are kept as
+// text.
+pub data Predictions { tides: List<Tide>, extra_columns: List<Text> }
 
 // Returns the time by the harbor's clocks, as in "04:12".
 pub fn Tide.clock(self) -> Text { "{(@minute / 60).zero_pad(2)}:{(@minute % 60).zero_pad(2)}" }
@@ -27,25 +33,25 @@ pub fn Tide.instant(self) -> Int {
   Int(@date.day_number()) * minutes_per_day + @minute - (@offset else 0)
 }
 
-// Returns the tides in the order of their rows.
-pub fn read(text: Str) -> List<Tide> {
+pub fn read(text: Str) -> Predictions {
   read_rows(text) catch csv.ParseError(e) {
     fail Mistake { line: e.line, message: "{e.kind.message()}" }
   }
 }
 
-fn read_rows(text: Str) -> List<Tide> {
+fn read_rows(text: Str) -> Predictions {
   var rows = csv.named_reader(text, ',')
   rows.rename_columns(name => name.trim().lower_ascii())
-  for name in ["date", "time", "kind", "height"] {
+  for name in required_columns {
     if not rows.names.has(name) {
       fail Mistake { line: none, message: "the first row doesn't name a `{name}` column" }
     }
   }
 
+  extra_columns = rows.names.filter(name => not name.is_empty() and not required_columns.has(name))
   var tides = List<Tide>()
   while rows.next() {
-    tide = read_tide(rows)
+    tide = read_tide(rows, extra_columns)
     if tides.first() is some(first) and (first.offset is none) != (tide.offset is none) {
       fail Mistake { line: tide.line, message: "give a UTC offset with every time, or with none" }
     }
@@ -53,10 +59,10 @@ fn read_rows(text: Str) -> List<Tide> {
     tides.push(tide)
   }
 
-  tides
+  Predictions { tides, extra_columns }
 }
 
-fn read_tide(rows: csv.Reader) -> Tide {
+fn read_tide(rows: csv.Reader, extra_columns: [Text]) -> Tide {
   date = time.Date.parse(cell(rows, "date"))
     else fail bad_cell(rows, "date", "a real date such as 2027-01-31")
   (minute, offset) = parse_time(cell(rows, "time"))
@@ -66,7 +72,8 @@ fn read_tide(rows: csv.Reader) -> Tide {
   height = Number.read(cell(rows, "height"))
     else fail bad_cell(rows, "height", "a number with at most 12 digits and 6 decimals")
 
-  Tide { date, minute, offset, kind, height, line: rows.line }
+  extras = extra_columns.map(name => Text(cell(rows, name)))
+  Tide { date, minute, offset, kind, height, extras, line: rows.line }
 }
 
 fn cell(rows: csv.Reader, name: Str) -> Str {

@@ -1,4 +1,4 @@
-fn read_row(row: Str) -> Tide { read("date,time,kind,height\n{row}\n")[0] }
+fn read_row(row: Str) -> Tide { read("date,time,kind,height\n{row}\n").tides[0] }
 
 fn refusal(text: Str) -> Text {
   _ = read(text) catch e { return e.in_file("in") }
@@ -14,8 +14,9 @@ test "a row gives a tide" {
 }
 
 test "a spreadsheet's export is read, with its columns in any order" {
-  tides = read("\u{feff}Height, Note,KIND,Time,Date\r\n 4.5 ,\"a, b\",HW,23:59,2027-01-01\r\n\r\n")
-  expect tides.map(tide => (tide.clock(), tide.kind, tide.height)) == [("23:59", :high, 4.5)]
+  found = read("\u{feff}Height, Note,KIND,Time,Date\r\n 4.5 ,\"a, b\",HW,23:59,2027-01-01\r\n\r\n")
+  expect found.extra_columns == ["note"] and found.tides[0].extras == ["a, b"]
+  expect found.tides.map(tide => (tide.clock(), tide.kind, tide.height)) == [("23:59", :high, 4.5)]
 }
 
 test "each word for a kind" {

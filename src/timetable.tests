@@ -1,6 +1,6 @@
 fn timetable_of(times: [Str]) -> Timetable {
   rows = times.map(time => "{time.replace(" ", ",")},H,1\n")
-  Timetable(predictions.read("date,time,kind,height\n{rows.join("")}"))
+  Timetable(predictions.read("date,time,kind,height\n{rows.join("")}").tides)
 }
 
 fn sizes(spans: [Span]) -> List<Int> { spans.map(span => span.end - span.start) }
