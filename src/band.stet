@@ -23,7 +23,10 @@ pub table Band   | title: Str       | scope: Scope {
 }
 
 // A band's body is a list of steps. Each `line` is a line of the layout, for messages.
-pub type Step = print(line: Int, template: Template) | choose(List<Arm>)
+pub type Step =
+  | print(line: Int, template: Template)
+  | wrap(line: Int, text: Formula)
+  | choose(List<Arm>)
 
 // One branch of an `if`. The first whose condition holds is taken.
 pub data Arm { line: Int, condition: Formula, steps: List<Step> }
@@ -64,10 +67,10 @@ pub fn Band.check_printed(self, text: Formula) {
   }
 }
 
-pub fn Band.check_condition(self, condition: Formula) {
-  condition.must_be(:truth, "if")
-  @check_printed(condition)
-  for need, cause in condition.needs {
+// Checks a condition, or a text that's wrapped. Either decides how many lines the band has.
+pub fn Band.check_deciding(self, decider: Formula) {
+  @check_printed(decider)
+  for need, cause in decider.needs {
     if @access(need) != :deciding {
       fail Problem {
         message: "`{cause}` depends on {need.phrase}, so it can't choose the lines of `{@title}`",

@@ -272,3 +272,37 @@ test "tides go across beside the day's margin, and take more rows when there are
     Mon              $
     """
 }
+
+test "a wrapped footnote grows with its page's days, and leaves them less room" {
+  source = `
+    width 10
+    height 5
+    tide
+      |{day}{marks}
+    footnote "*" when high
+      > On {page.list(day)}
+    `
+  expect shown(source, single_tides) == """
+    28*       $
+    29*       $
+    30*       $
+    * On 28,  $
+      29, 30  $
+    ~
+    31*       $
+    1*        $
+              $
+              $
+    * On 31, 1$
+    """
+  expect printed(source.replace("On", "Unbreakable"), single_tides)
+    == "layout:6: for page 1, `Unbreakable` is 11 wide, but the line has room for 8"
+}
+
+test "a formula that fails only on a page that was tried isn't a mistake" {
+  // These fail for a page with two days, which is tried. It fits only in the greater height.
+  line = each(`> {page.count() * 5:1}`, "if page.count() * 5000000000000 > 0\nend\n|5")
+  source = "width 2\ntide\n|\{day}\npage heading\n{line}\n"
+  expect shown(source + "height 2", single_tides[..2]) == "5 $\n28$\n~\n5 $\n29$"
+  expect printed(source + "height 3", single_tides[..2]).starts_with("layout:5: for page 1, ")
+}

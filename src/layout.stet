@@ -208,6 +208,10 @@ fn Reader.steps(edit self, band: Band) -> List<Step> {
       template = @parser.template()
       for text in template.texts { band.check_printed(text) }
       steps.push(:print(@line, template))
+    } else if @parser.eat(">") {
+      text = @parser.paragraph()
+      band.check_deciding(text)
+      steps.push(:wrap(@line, text))
     } else if @parser.eat("if") {
       steps.push(:choose(@arms(band)))
     } else {
@@ -225,7 +229,8 @@ fn Reader.arms(edit self, band: Band) -> List<Arm> {
   loop {
     line = @line
     condition = if has_condition { @parser.formula() } else { formula.always() }
-    band.check_condition(condition)
+    condition.must_be(:truth, "if")
+    band.check_deciding(condition)
     @advance()
     arms.push(Arm { line, condition, steps: @steps(band) })
 

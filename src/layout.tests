@@ -123,3 +123,10 @@ test "the margin and the tides have to fit in a column" {
   expect refusal("width 9\nheight 9\nday margin 3\ntide across 7")
     == "in: a column that's 9 wide has no room for a margin of 3 and 7 tides across"
 }
+
+test "a wrapped line's text decides its height, so it's held to the same rule as a condition" {
+  expect refusal_of(["day heading", `> {page}`])
+    == "in:2: `page` depends on the page, so it can't choose the lines of `day heading`"
+  expect refusal_of(["page heading", `> {fill}`])
+    == "in:2: `fill` can't be in a line that's wrapped"
+}

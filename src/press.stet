@@ -11,8 +11,9 @@ import ./span { Span }
 import ./timetable { Timetable }
 import ./typeset
 
-// Measuring runs the same code as printing, so that the two agree, but leaves each line empty. A
-// page that's only being tried can't then be refused for text that would never be printed.
+// Measuring runs the same code as printing, so that the two agree, but only the number of lines
+// counts. It passes over a formula that fails, since the page may only be a try. If the page is
+// kept, printing meets the same failure and reports it.
 pub type Pass = measuring | printing
 
 pub type Press { layout: read Layout, timetable: read Timetable, evaluator: Evaluator, pass: Pass }
@@ -179,6 +180,10 @@ fn Press.run(edit self, steps: [Step], scope: Scope, spot: Spot, width: Size) ->
       :print(line, template) => lines.push(@set(template, spot, width) catch problem {
         fail @blame(problem, line, scope, spot)
       })
+      :wrap(line, text) => lines.append(@wrap(text, spot, width) catch problem {
+        if @pass == :printing { fail @blame(problem, line, scope, spot) }
+        [""]
+      })
       :choose(arms) => for arm in arms {
         if @holds(arm.condition, arm.line, scope, spot) {
           lines.append(@run(arm.steps, scope, spot, width))
@@ -192,7 +197,14 @@ fn Press.run(edit self, steps: [Step], scope: Scope, spot: Spot, width: Size) ->
 }
 
 fn Press.holds(edit self, condition: Formula, line: Int, scope: Scope, spot: Spot) -> Bool {
-  @evaluator.holds(condition, spot) catch problem { fail @blame(problem, line, scope, spot) }
+  @evaluator.holds(condition, spot) catch problem {
+    if @pass == :printing { fail @blame(problem, line, scope, spot) }
+    false
+  }
+}
+
+fn Press.wrap(edit self, text: Formula, spot: Spot, width: Size) -> List<Text> {
+  typeset.set_paragraph(@evaluator.value(text, spot).plain_text(), width)
 }
 
 fn Press.set(edit self, template: Template, spot: Spot, width: Size) -> Text {

@@ -18,6 +18,13 @@ pub fn Parser.template(edit self) -> Template {
   }
 }
 
+// Reads the rest of a line that's to be wrapped.
+pub fn Parser.paragraph(edit self) -> Formula {
+  template = @template()
+  [text] = template.texts else fail Problem { message: "`fill` can't be in a line that's wrapped" }
+  text
+}
+
 fn Parser.fill(edit self) -> Text {
   @demand("\{")
   @demand("fill")

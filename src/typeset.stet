@@ -1,6 +1,7 @@
 // Sets values in fields, and fields in lines, of an exact width. Nothing is ever cut off to fit:
 // what's too wide is refused. A width counts the cells of a fixed-width font, and not bytes.
 import unicode
+import unicode/wrapping
 import ./mistake { Problem }
 import ./number { Number }
 
@@ -77,6 +78,13 @@ pub fn set_line(texts: [Text], fills: [Text], width: Size) -> Text {
   }
 
   line + blank(spare)
+}
+
+// Breaks a text at its spaces, and returns lines of exactly `width`.
+pub fn set_paragraph(text: Str, width: Size) -> List<Text> {
+  _ = width_of(text)
+  rows = wrapping.at_spaces(text, F64(width), word => F64(unicode.display_width(word)))
+  rows.map(row => set_line([row], [], width))
 }
 
 // Joins blocks line by line, and pads each line to `width`. Short blocks end in blank lines.
