@@ -1,8 +1,26 @@
 #!/bin/sh
-# Tests the built program, $PROGRAM, in an empty folder.
+# Runs the built program, $PROGRAM, on the examples.
 set -eu
+examples=$(dirname "$0")/../examples
 
-printf 'date,time,kind,height\n2027-01-31,04:12,high,4.25\n' > tides.csv
-printf 'width 10\nheight 1\ntide\n|{time} {height}\n' > plain.bands
-"$PROGRAM" plain.bands tides.csv > out
-echo '04:12 4.25' | diff - out
+"$PROGRAM" "$examples/pocket.bands" "$examples/skerry.csv" --set "harbor=Skerry Haven" > pocket
+[ "$(wc -l < pocket)" -eq 160 ]
+grep -qF 'Skerry Haven                               19 January to 5 February 2027' pocket
+grep -qF '* Below chart datum on 3 Feb, 4 Feb, 5 Feb.' pocket
+[ "$(grep -o '[HL]W ..:..' pocket | wc -l)" -eq "$(grep -c ^2027 "$examples/skerry.csv")" ]
+
+# This sheet has one column, so its times can be compared in order. Some days have six tides.
+"$PROGRAM" "$examples/noticeboard.bands" "$examples/withy.csv" > sheet
+sed -n 's/^2027-..-..,\(..\):\(..\),.*/\1\2/p' "$examples/withy.csv" > expected
+grep -o '[HL] [0-9]\{4\}' sheet | cut -c3- | diff expected -
+
+# The order of the rows makes no difference.
+{ head -n 1 "$examples/withy.csv"; tail -n +2 "$examples/withy.csv" | sort -r; } > reversed.csv
+"$PROGRAM" "$examples/noticeboard.bands" reversed.csv | diff sheet -
+
+# Without the harbor's name, the layout is refused and nothing is printed.
+code=0
+"$PROGRAM" "$examples/pocket.bands" "$examples/skerry.csv" > out 2> err || code=$?
+[ "$code" -eq 1 ]
+[ ! -s out ]
+grep -qF 'pocket.bands:12: nothing is named `harbor`' err

@@ -1,0 +1,53 @@
+#!/usr/bin/env python3
+# Sets a century of shuffled tides with the built program, on small pages and on the tallest ones,
+# and reads every page back. Each tide looks at its whole month and booklet, which would take
+# minutes if those totals were worked out again each time.
+import datetime
+import os
+import random
+import re
+import subprocess
+
+BANDS = """
+columns 3
+gutter "|"
+width 74
+page heading
+  |{page.count()} tides from {page.first(date)}
+month heading
+  |{month} {year}
+tide
+  |{date} {time}{marks}{if height == booklet.max(height) then "!"}
+footnote "*" when height == month.min(height)
+  |{page.count(height == month.min(height))} lowest
+"""
+
+random.seed(1)
+start = datetime.datetime(2000, 1, 1)
+times = [f"{start + datetime.timedelta(minutes=372 * n):%Y-%m-%d %H:%M}" for n in range(141_000)]
+rows = [f"{time.replace(' ', ',')},high,{random.randrange(600) / 100}\n" for time in times]
+random.shuffle(rows)
+with open("tides.csv", "w") as file:
+    file.writelines(["date,time,kind,height\n"] + rows)
+
+for height in (40, 10_000):
+    with open("layout.bands", "w") as file:
+        file.write(f"height {height}\n{BANDS}")
+    command = [os.environ["PROGRAM"], "layout.bands", "tides.csv"]
+    output = subprocess.run(command, check=True, stdout=subprocess.PIPE, text=True, timeout=60).stdout
+
+    seen = []
+    for page in output.split("\f"):
+        lines = page.splitlines()
+        assert len(lines) == height and all(len(line) == 74 for line in lines)
+        first = len(seen)
+        for column in zip(*(line.split("|") for line in lines if "|" in line)):
+            found = re.findall(r"\d+-\d+-\d+ \d+:\d+", "\n".join(column))
+            assert not (seen and found and seen[-1][:10] == found[0][:10]), "a day was split"
+            seen += found
+
+        assert lines[0].strip() == f"{len(seen) - first} tides from {seen[first][:10]}"
+        marks = len(re.findall(r"\d\*", page))
+        assert re.findall(r"\* (\d+) lowest", page) == ([str(marks)] if marks else [])
+
+    assert seen == times
