@@ -33,6 +33,13 @@ pub fn Tide.instant(self) -> Int {
   Int(@date.day_number()) * minutes_per_day + @minute - (@offset else 0)
 }
 
+// Time order rests on `instant`, so this ties it to the calendar and the clock.
+pub proof fn instants_follow_the_clock(a: Tide, b: Tide) {
+  claim if a.offset == b.offset {
+    (a.instant() < b.instant()) == (a.date < b.date or (a.date == b.date and a.minute < b.minute))
+  }
+}
+
 pub fn read(text: Str) -> Predictions {
   read_rows(text) catch csv.ParseError(e) {
     fail Mistake { line: e.line, message: "{e.kind.message()}" }
