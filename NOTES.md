@@ -16,3 +16,21 @@
 5. A total covers its whole group, even the part that's printed later or on another page.
 6. Every page has exactly the width and height that I asked for, and nothing is cut off to fit.
 7. If anything is wrong, I'm told where, and get no pages at all.
+
+## Other rules
+- Each page takes as many days as fit beside the heading and footnotes that those days bring, and
+  fills its columns from left to right. The last page's columns aren't balanced.
+- A month's heading stays in the column of its first day, and its footing in that of its last.
+- A date with no tides isn't printed, and a gap in the predictions isn't reported. Highs and lows
+  needn't alternate. A file with no tides at all is refused.
+- If UTC offsets put a tide after one that has a later date, the predictions are refused, since a day
+  would have to be split. So is a time that has seconds.
+- Numbers are exact to 6 decimals. Products, quotients, means and printed numbers are rounded to the
+  nearest, with halves away from zero. A number beyond about 9 trillion is refused.
+- Every line is padded with spaces to the page's width. Width that the columns can't share equally
+  is left at the right. Widths count a terminal's cells, so an accent is free and a CJK character
+  takes two.
+- A tab, a line break or another control character is refused wherever it would be printed.
+- Footnotes, and a tide's marks, come in the layout's order. No two footnotes may have the same mark.
+- The names of months and weekdays are in English.
+- A layout's formulas and `if` lines can be nested at most 500 deep.
