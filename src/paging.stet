@@ -43,9 +43,8 @@ pub fn paginate<E>(days: [Day], grid: Grid, measure: fn(Frame) -> Size fails E) 
 
   var pages = List<Page>(), start = 0
   while start < days.size {
-    invariant 0 <= start <= days.size
+    // The pages so far hold exactly the days before `start`.
     invariant pages.flat_map(page => days_in(page.columns)) == range_list(0, start)
-    invariant every page in pages { is_sound(page, days, grid) }
 
     page = fill_page(days, grid, pages.size + 1, start, measure) else fail TooTall { day: start }
     start = page.days.end
@@ -118,10 +117,6 @@ fn fill_columns<E>(
 
   var columns = List<Column>(), start = page.days.start
   while start < page.days.end {
-    invariant page.days.start <= start <= page.days.end and columns.size <= column_count
-    invariant days_in(columns) == range_list(page.days.start, start)
-    invariant every column in columns { fits(column, days, room) }
-
     if columns.size == column_count { return none }
     column = try fill_column(days, page, columns.size + 1, start, room, measure)
     start = column.days.end

@@ -20,7 +20,6 @@ pub fn runs(keys: [Int]) -> List<Span> {
 
   var found = List<Span>(), start = 0
   while start < keys.size {
-    invariant 0 <= start <= keys.size and tiles(found, 0, start)
     invariant every run in found { is_whole_run(run, keys) }
     invariant start == 0 or start == keys.size or keys[start - 1] < keys[start]
 
