@@ -162,6 +162,17 @@ test "a month's heading is carried to each new column, and separators never open
     """
 }
 
+test "`continues` is about a column's last month, when an earlier one ends in it" {
+  source =
+    "width 9\nheight 4\ncolumns 2\ntide\n|\{day}\ncolumn footing\n|\{if continues then \"...\"}"
+  expect shown(source, copy single_tides[2..] + ["02-02 06:00 H 6", "03-01 07:00 H 7"]) == """
+    30   2   $
+    31   1   $
+    1        $
+    ...      $
+    """
+}
+
 test "a month's heading isn't left at the foot of a column, and needn't be carried" {
   source = "width 8\nheight 3\ncolumns 2\nmonth heading\nif not continued\n|\{month:.3}\nend\ntide\n|\{day}"
   expect shown(source, single_tides) == """
