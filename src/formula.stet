@@ -41,6 +41,7 @@ pub table Need | phrase: Str {
   footnotes    | "a single tide's footnotes"
   carrying     | "whether a month's heading was carried"
   elsewhere    | "tides that may be on other pages"
+  wider_test   | "a test of a month or the booklet alone"
 }
 
 pub table Field | yields: Type | need: Need {
@@ -93,6 +94,9 @@ pub table Group | need: Need? {
   booklet       | none
 }
 
+// Says that the group may have tides on other pages than the one that a tide of it is on.
+fn Group.is_wider(self) -> Bool { self is :month | :booklet }
+
 pub type Summary =
   | count
   | any
@@ -132,10 +136,15 @@ pub type Node =
 // Each need is kept with the name that brought it in, for messages.
 pub type Needs = Map<Need, Text>
 
+// What a formula's value is about. `height` and `height - month.mean(height)` are a tide's own, and
+// `month.mean(height) + 1` is wider. A test that's wider says nothing of any one tide.
+type Topic = constant | own | wider
+
 pub type Formula {
   pub readonly node: Frozen<Node>,  // Each use of a `let` shares its node.
   pub readonly yields: Type,
   pub readonly needs: Needs = Map(),
+  topic: Topic = :constant,
   depth: Int = 0,
 }
 
@@ -152,7 +161,27 @@ fn branch(take node: Node, yields: Type, parts: [Formula]) -> Formula {
   }
 
   if depth > max_nesting { fail too_deep() }
-  Formula { node: Frozen.of(node), yields, needs, depth }
+  topic = topic_of(node, parts)
+  if yields == :truth and topic == :wider and needs.get(:elsewhere) is some(name) {
+    _ = needs.get_or_insert(:wider_test, name)
+  }
+
+  Formula { node: Frozen.of(node), yields, needs, topic, depth }
+}
+
+fn topic_of(node: Node, parts: [Formula]) -> Topic {
+  has_wider = parts.any(part => part.topic == :wider)
+  match node {
+    :total(total) => if total.group.is_wider() or total.subject.topic == :wider {
+      :wider
+    } else {
+      :own
+    }
+    // These may hand on a wider value as it is, whatever their other parts are about.
+    :choice(..) | :binary(:otherwise, _, _) if has_wider => :wider
+    _ if parts.any(part => part.topic == :own) => :own
+    else => if has_wider { :wider } else { :constant }
+  }
 }
 
 pub fn too_deep() -> Problem { Problem { message: "this is nested too deeply" } }
@@ -171,7 +200,7 @@ pub fn Formula.must_be(self, wanted: Type, user: Str) {
 // Checks that the formula has a value for any tide, with no knowledge of the bands or the pages.
 pub fn Formula.must_follow_from_tide(self, position: Str) {
   for need, cause in @needs {
-    if need is not :tide | :day | :month | :elsewhere {
+    if need is not :tide | :day | :month | :elsewhere | :wider_test {
       fail Problem { message: "`{cause}` depends on {need.phrase}, so it can't be {position}" }
     }
   }
@@ -190,14 +219,14 @@ pub fn of_text(value: Str) -> Formula { leaf(:text(value), :text) }
 pub fn of_field(field: Field) -> Formula {
   var needs: Needs = Map()
   needs[field.need] = field.name
-  Formula { node: Frozen.of(:field(field)), yields: field.yields, needs }
+  Formula { node: Frozen.of(:field(field)), yields: field.yields, needs, topic: :own }
 }
 
 // `column` is a position among the predictions' extra columns.
 pub fn of_extra(column: Size, name: Str) -> Formula {
   var needs: Needs = Map()
   needs[:tide] = "tide.{name}"
-  Formula { node: Frozen.of(:extra(column)), yields: :text, needs }
+  Formula { node: Frozen.of(:extra(column)), yields: :text, needs, topic: :own }
 }
 
 pub fn negation(operand: Formula) -> Formula {
@@ -260,6 +289,7 @@ pub fn of_total(total: Total) -> Formula {
   var needs: Needs = Map()
   if total.group.need is some(need) { needs[need] = name }
   if reaches_elsewhere(total) { needs[:elsewhere] = name }
+  if tests_wider(total, yields) { needs[:wider_test] = name }
   Formula { ..inner, needs }
 }
 
@@ -267,8 +297,17 @@ pub fn of_total(total: Total) -> Formula {
 // `page.any(height == month.max(height))`, but can't bring in a value of the month's, as
 // `page.first(month.max(height))` would.
 fn reaches_elsewhere(total: Total) -> Bool {
-  total.group is :month | :booklet
-    or (total.subject.yields != :truth and total.subject.needs.has(:elsewhere))
+  total.group.is_wider() or (total.subject.yields != :truth and total.subject.needs.has(:elsewhere))
+}
+
+// Nor can they test the month alone, as `page.any(month.max(height) > 5)` would. Inside a month's
+// or the booklet's total that's fine, since it only makes a value for a tide to be compared with.
+fn tests_wider(total: Total, yields: Type) -> Bool {
+  if total.group.is_wider() {
+    yields == :truth
+  } else {
+    total.subject.needs.has(:wider_test) or total.filter.needs.has(:wider_test)
+  }
 }
 
 fn total_type(summary: Summary, subject: Formula, name: Str) -> Type {

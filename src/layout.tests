@@ -98,6 +98,91 @@ test "a page's bands may compare its tides with their month" {
   ]) == "accepted"
 }
 
+// Each of these is true or false of a whole month or booklet, whichever tide it's tried on.
+const wider_tests: [Str; 10] = [
+  "booklet.max(height) > 5.5",
+  "5.5 < 2 * month.max(height where high) - 1",
+  "month.any(height > 5.5)",
+  "booklet.highest(high)",
+  "month.max(height) == booklet.max(height)",
+  `"{booklet.max(height):.0}" == "6"`,
+  "day.max(booklet.max(height)) > 5.5",
+  "(if high then booklet.max(height)) > 5.5",
+  "(if height > 99 then height else booklet.max(height)) > 5.5",
+  "(month.max(height) otherwise height) > 5.5",
+]
+
+// Each of these compares a value of the tide, or of its day or date, with a wider one.
+const own_tests: [Str; 9] = [
+  "height == month.max(height)",
+  "0.9 * booklet.max(height) < height",
+  "month.max(height) - height < 0.1",
+  "day.max(height) == month.max(height)",
+  "day.count() == month.max(day.count())",
+  "day.any(height == booklet.min(height))",
+  "month == booklet.last(month)",
+  "height > (if high then month.mean(height where high) else month.mean(height where low))",
+  "height == booklet.max(height where month.count() > 9)",
+]
+
+// Returns the test by itself, and inside each thing that might hide it.
+fn disguises(test: Str) -> List<Text> {
+  [
+    test,
+    "not ({test})",
+    "high and ({test})",
+    "({test}) or height > 99",
+    "high == ({test})",
+    "if {test} then high else low",
+    "height > (if {test} then -99 else 99)",
+    "day.any({test})",
+    "day.count(high where {test}) > 0",
+  ]
+}
+
+test "a page's bands can test a month or the booklet only against the page's own tides" {
+  band = each(Band.page_heading, Band.page_footing, Band.footnote)
+  (total, line) = each(
+    ("page.any", `|{if page.any(it) then "A tide over 5.5"}`),
+    ("page.list", `> {page.list(date where it)}`),
+    ("page.count", "if page.count(it) > 0\nend"),
+  )
+  for test in wider_tests.flat_map(test => disguises(test)) {
+    expect refusal_of([opening(band), line.replace("it)", "{test})")])
+      == "in:2: `{total}` depends on a test of a month or the booklet alone, so it can't be in "
+        + "`{band.title}`"
+    expect refusal_of(["let it = {test}", opening(band), line])
+      .starts_with("in:3: `{total}` depends")
+  }
+
+  for test in own_tests.flat_map(test => disguises(test)) {
+    expect refusal_of(["let it = {test}", opening(band), line]) == "accepted"
+  }
+}
+
+test "the same goes for the test that brings a footnote" {
+  expect refusal_of(["footnote when high and booklet.max(height) > 5.5"])
+    == "in:1: `booklet.max` has to be compared with a value of the tide or its day to be after `when`"
+  for test in wider_tests.flat_map(test => disguises(test)) {
+    expect refusal_of(["let it = {test}", "footnote when it"]).starts_with("in:2: `it` has to be")
+  }
+
+  for test in own_tests.flat_map(test => disguises(test)) {
+    expect refusal_of(["footnote when {test}"]) == "accepted"
+  }
+}
+
+test "other bands may test a month or the booklet alone" {
+  test = each(wider_tests)
+  expect refusal_of(["day heading", "if day.any({test})", "end"]) == "accepted"
+  expect refusal_of(["column heading", "if column.any({test})", "end"]) == "accepted"
+}
+
+// README.md gives this as the limit of the check.
+test "a comparison is judged by what it names, and not by what its answer turns on" {
+  expect refusal_of(["footnote when booklet.max(height) > 5.5 + 0 * height"]) == "accepted"
+}
+
 test "only a month's heading can ask if it was carried" {
   expect refusal_of(["month heading", "if continued", "end"]) == "accepted"
   band = each(Band.all.filter(other => other != :month_heading))
