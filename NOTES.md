@@ -33,7 +33,8 @@
   nearest, with halves away from zero. A number beyond about 9 trillion is refused.
 - Every line is padded with spaces to the page's width. Width that the columns can't share equally
   is left at the right. Widths count a terminal's cells, so an accent is free and a CJK character
-  takes two.
+  takes two. A line is refused if its width would change because the parts of an emoji meet, or are
+  parted, at the edge of a fill, a margin, a tide or a column.
 - A tab, a line break or another control character is refused wherever it would be printed.
 - Footnotes, and a tide's marks, come in the layout's order. No two footnotes may have the same mark.
 - The names of months and weekdays are in English.

@@ -317,3 +317,20 @@ test "a formula that fails only on a page that was tried isn't a mistake" {
   expect shown(source + "height 2", single_tides[..2]) == "5 $\n28$\n~\n5 $\n29$"
   expect printed(source + "height 3", single_tides[..2]).starts_with("layout:5: for page 1, ")
 }
+
+test "a line is refused if its width changes where two of its texts meet" {
+  (bands, line, width) = each(
+    ("tide across 3\n|\{if high then \"❤\" else \"\u{fe0f}xx\":>2}", " ❤\u{fe0f}xx ❤", 7),
+    ("day margin 1\n|❤\ntide\n|\u{fe0f}x", "❤\u{fe0f}x    ", 7),
+    ("tide\n|👍\{fill}🏽", "👍    🏽", 8),
+    ("tide\n|👍🏽\{fill \"❤\"}\u{fe0f}", "👍🏽❤❤❤❤\u{fe0f}", 7),
+  )
+  expect printed("width 6\nheight 9\n{bands}", three_days)
+    == "layout: for page 1, `{line}` is "
+      + "{width} wide and not 6, since an emoji is made from two texts"
+}
+
+test "an emoji that's made of several characters is fine within one text" {
+  expect shown("width 6\nheight 1\ntide\n|👍🏽❤\u{fe0f}\{fill}x", single_tides[..1])
+    == "👍🏽❤\u{fe0f} x$"
+}

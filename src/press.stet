@@ -85,7 +85,14 @@ pub fn Press.page(edit self, number: Int, page: Page) -> List<Text> {
   columns.grow_to(@layout.columns, [])
 
   body = typeset.side_by_side(columns, @layout.column_width, @layout.gutter, @layout.width)
-  frame.above + body + frame.below
+  lines = frame.above + body + frame.below
+  for line in lines {
+    typeset.check_width(line, @layout.width) catch problem {
+      fail Mistake { line: none, message: "for page {number}, {problem.message}" }
+    }
+  }
+
+  lines
 }
 
 fn Press.column(edit self, page: Place, number: Int, column: Column, room: Size) -> List<Text> {

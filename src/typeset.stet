@@ -55,6 +55,8 @@ fn spare_room(text: Str, room: Size, holder: Str) -> Size {
 
 // A tab or a line break has no width that a page could rely on, so it's refused.
 pub fn width_of(text: Str) -> Size {
+  if text.bytes.all(byte => byte is ' '..='~') { return text.size }
+
   for character in text.chars {
     if character.is_unsafe_to_print() {
       fail Problem { message: "the control character U+{Int(character).hex(4)} can't be printed" }
@@ -62,6 +64,17 @@ pub fn width_of(text: Str) -> Size {
   }
 
   unicode.display_width(text)
+}
+
+// Widths don't always add up. Two characters may join into one picture where their texts meet, as a
+// heart and U+FE0F do, or be parted by a fill. So a finished line is measured again.
+pub fn check_width(line: Str, width: Size) {
+  found = width_of(line)
+  if found != width {
+    fail Problem {
+      message: "`{line}` is {found} wide and not {width}, since an emoji is made from two texts",
+    }
+  }
 }
 
 // Returns a line of exactly `width`. Each of `fills` is one cell wide, and goes between two of
