@@ -91,11 +91,22 @@ fn Evaluator.field(edit self, field: Field, spot: Spot) -> Value {
       :text(marks)
     }
     :continued => :truth(spot.is_carried)
-    :continues => {
-      end = @tides_of(:column, spot).end
-      :truth(end < @timetable.month_of(end - 1).end)
-    }
+    :continues => :truth(@continues(spot))
   }
+}
+
+fn Evaluator.continues(self, spot: Spot) -> Bool {
+  // The tide after the column's last is in the same month as that one.
+  claim spot.column is some(column) and goes_on(@timetable, column.days.end) == result
+
+  end = @tides_of(:column, spot).end
+  end < @timetable.month_of(end - 1).end
+}
+
+spec fn goes_on(timetable: Timetable, day: Int) -> Bool {
+  if not (0 < day < timetable.days.size) { return false }
+  first = timetable.days[day].start
+  timetable.tides[first].date.year_month() == timetable.tides[first - 1].date.year_month()
 }
 
 fn whole(number: Int) -> Value { :number(Number(number)) }
@@ -164,12 +175,25 @@ fn calculate(operator: Operator, left: Value, right: Value) -> Value {
 fn too_large() -> Problem { Problem { message: "a number is too large" } }
 
 fn Evaluator.tides_of(self, group: Group, spot: Spot) -> Span {
+  claim is_group(result, group, spot, @timetable)
+
   match group {
     :day => @timetable.day_of(spot.tide)
     :month => @timetable.month_of(spot.tide)
     :column => @timetable.tides_in(spot.its_column().days)
     :page => @timetable.tides_in(spot.its_page().days)
     :booklet => Span { start: 0, end: @timetable.tides.size }
+  }
+}
+
+// Says that the tides are all of this spot's day, month, column, page or booklet, and no others.
+spec fn is_group(tides: Span, group: Group, spot: Spot, timetable: Timetable) -> Bool {
+  match group {
+    :day => timetable.is_day_of(tides, spot.tide)
+    :month => timetable.is_month_of(tides, spot.tide)
+    :column => spot.column is some(column) and timetable.is_tides_in(tides, column.days)
+    :page => spot.page is some(page) and timetable.is_tides_in(tides, page.days)
+    :booklet => tides.start == 0 and tides.end == timetable.tides.size
   }
 }
 

@@ -38,7 +38,22 @@ pub spec fn is_whole_run(run: Span, keys: [Int]) -> Bool {
 }
 
 // Returns the one that holds `at`, among spans that tile a list.
-pub fn holding(spans: [Span], at: Size) -> Span { spans[spans.partition_point(s => s.end <= at)] }
+pub fn holding(spans: [Span], at: Size) -> Span {
+  proved require spans.size > 0 and tiles(spans, 0, spans[spans.size - 1].end)
+  claim spans.has(result) and result.has(at)
+
+  spans[spans.partition_point(s => s.end <= at)]
+}
+
+// Any run of the spans that tile a list covers just what lies between its two ends.
+pub proof fn run_has_no_gap(spans: [Span], size: Int, first: Int, last: Int, at: Int) {
+  require tiles(spans, 0, size), 0 <= first <= last < spans.size
+  claim (spans[first].start <= at < spans[last].end)
+    == any i in first..last + 1 { spans[i].start <= at < spans[i].end }
+  claim spans[first].end <= spans[last].end
+
+  if first < last { run_has_no_gap(spans, size, first, last - 1, at) }
+}
 
 expect runs([]).is_empty()
 expect runs([3, 3, 5]) == [Span { start: 0, end: 2 }, Span { start: 2, end: 3 }]

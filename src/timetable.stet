@@ -70,10 +70,45 @@ fn check_order(tides: [Tide]) {
 }
 
 // These take the position of a tide.
-pub fn Timetable.day_of(self, tide: Size) -> Span { span.holding(@days, tide) }
-pub fn Timetable.month_of(self, tide: Size) -> Span { span.holding(@months, tide) }
+pub fn Timetable.day_of(self, tide: Size) -> Span {
+  claim @is_day_of(result, tide)
+
+  span.holding(@days, tide)
+}
+
+pub fn Timetable.month_of(self, tide: Size) -> Span {
+  claim @is_month_of(result, tide)
+
+  span.holding(@months, tide)
+}
 
 // Takes a span of `days`, and returns a span of `tides`.
 pub fn Timetable.tides_in(self, days: Span) -> Span {
+  claim @is_tides_in(result, days) by {
+    prove every at in 0..@tides.size {
+      result.has(at) == any day in days.start..days.end { @days[day].has(at) }
+    } by {
+      span.run_has_no_gap(@days, @tides.size, days.start, days.end - 1, at)
+    }
+  }
+
   Span { start: @days[days.start].start, end: @days[days.end - 1].end }
+}
+
+// Each of these says that `found` holds all of a group's tides, and no others.
+pub spec fn Timetable.is_day_of(self, found: Span, tide: Size) -> Bool {
+  tide < found.end <= @tides.size
+    and every at in 0..@tides.size { found.has(at) == (@tides[at].date == @tides[tide].date) }
+}
+
+pub spec fn Timetable.is_month_of(self, found: Span, tide: Size) -> Bool {
+  tide < found.end <= @tides.size and every at in 0..@tides.size {
+    found.has(at) == (@tides[at].date.year_month() == @tides[tide].date.year_month())
+  }
+}
+
+pub spec fn Timetable.is_tides_in(self, found: Span, days: Span) -> Bool {
+  found.end <= @tides.size and days.end <= @days.size and every at in 0..@tides.size {
+    found.has(at) == any day in days.start..days.end { @days[day].has(at) }
+  }
 }
