@@ -41,6 +41,11 @@ pub fn paginate<E>(days: [Day], grid: Grid, measure: fn(Frame) -> Size fails E) 
     every page in result { is_sound(page, days, grid) }
   }
 
+  // Each frame's height is the one that was measured for that very page or column.
+  claim if succeeds {
+    every at, page in result { is_measured(page, at + 1) }
+  }
+
   var pages = List<Page>(), start = 0
   while start < days.size {
     // The pages so far hold exactly the days before `start`.
@@ -76,6 +81,29 @@ spec fn fits(column: Column, days: [Day], room: Int) -> Bool {
       <= room
 }
 
+// Every frame is measured through this, so that the claims can speak of what was measured.
+fn measured<E>(frame: Frame, measure: fn(Frame) -> Size fails E) -> Size { measure(frame) }
+
+spec fn is_measured(page: Page, number: Int) -> Bool {
+  (any measured(frame, _) returned height {
+    frame is :of_page(place)
+      and place.number == number
+      and place.days == page.days
+      and height == page.frame_height
+  }) and every at, column in page.columns { is_column_measured(column, at + 1, number, page.days) }
+}
+
+spec fn is_column_measured(column: Column, number: Int, page_number: Int, page_days: Span) -> Bool {
+  any measured(frame, _) returned height {
+    frame is :of_column(page, place)
+      and page.number == page_number
+      and page.days == page_days
+      and place.number == number
+      and place.days == column.days
+      and height == column.frame_height
+  }
+}
+
 fn fill_page<E>(
   days: [Day],
   grid: Grid,
@@ -85,12 +113,12 @@ fn fill_page<E>(
 ) -> Page? {
   require start < days.size
   claim if succeeds and result is some(filled) {
-    filled.days.start == start and is_sound(filled, days, grid)
+    filled.days.start == start and is_sound(filled, days, grid) and is_measured(filled, number)
   }
 
   for end in reverse start + 1..page_reach(days, grid, start) + 1 {
     page = Place { number, days: Span { start, end } }
-    frame_height = measure(:of_page(page))
+    frame_height = measured(:of_page(page), measure)
     room = grid.height - frame_height
     if fill_columns(days, page, grid.columns, room, measure) is some(columns) {
       return Page { days: page.days, frame_height, columns }
@@ -112,7 +140,9 @@ fn fill_columns<E>(
   claim if succeeds and result is some(filled) {
     days_in(filled) == range_list(page.days.start, page.days.end)
       and filled.size <= column_count
-      and every column in filled { fits(column, days, room) }
+      and every at, column in filled {
+        fits(column, days, room) and is_column_measured(column, at + 1, page.number, page.days)
+      }
   }
 
   var columns = List<Column>(), start = page.days.start
@@ -136,12 +166,15 @@ fn fill_column<E>(
 ) -> Column? {
   require start < page.days.end <= days.size
   claim if succeeds and result is some(filled) {
-    filled.days.start == start and filled.days.end <= page.days.end and fits(filled, days, room)
+    filled.days.start == start
+      and filled.days.end <= page.days.end
+      and fits(filled, days, room)
+      and is_column_measured(filled, number, page.number, page.days)
   }
 
   for end in reverse start + 1..column_reach(days, start, page.days.end, room) + 1 {
     column = Place { number, days: Span { start, end } }
-    frame_height = measure(:of_column(page, column))
+    frame_height = measured(:of_column(page, column), measure)
     if frame_height + height_of(days, column.days) <= room {
       return Column { days: column.days, frame_height }
     }
