@@ -11,7 +11,7 @@ pub fn typeset(layout: Layout, timetable: Timetable) -> Text {
   var printer = Press(layout, timetable, :printing), output = ""
   for at, page in plan(layout, timetable) {
     if at > 0 { output.add(form_feed) }
-    for line in printer.page(at + 1, page) { output.add("{line}\n") }
+    for line in printer.page(at + 1, page).lines { output.add("{line}\n") }
   }
 
   output
@@ -23,8 +23,8 @@ fn plan(layout: Layout, timetable: Timetable) -> List<Page> {
     first_tide = timetable.days[day].start
     opens_month = first_tide == timetable.month_of(first_tide).start
     days.push(Day {
-      opening: ruler.day(day, opens_column: true).size,
-      following: ruler.day(day, opens_column: false).size,
+      opening: ruler.day(day, opens_column: true).height(),
+      following: ruler.day(day, opens_column: false).height(),
       starts: if opens_month { layout.month_starts } else { :anywhere },
     })
   }

@@ -4,21 +4,27 @@ import ./formula
 import ./mistake { Mistake, Problem }
 import ./paging { Start }
 import ./parser { Parser }
-import ./typeset { Measure }
+import ./typeset { Measure, is_as_wide }
 
-pub data Layout {
-  width: Measure,
-  height: Measure,
-  columns: Measure,
-  gutter: Text,
-  column_width: Measure,
-  margin_width: Size,  // of `day margin`, or 0 if there is none
-  tides_across: Measure,
-  tide_width: Measure,
-  month_starts: Start,
-  bands: Map<Band, List<Step>>,  // all but the footnotes
-  footnotes: List<Footnote>,
+pub type Layout {
+  pub readonly width: Measure,
+  pub readonly height: Measure,
+  pub readonly columns: Measure,
+  pub readonly gutter: Text,
+  pub readonly gutter_width: Size,
+  pub readonly column_width: Measure,
+  pub readonly margin_width: Size,  // of `day margin`, or 0 if there is none
+  pub readonly tides_across: Measure,
+  pub readonly tide_width: Measure,
+  pub readonly month_starts: Start,
+  pub readonly bands: Map<Band, List<Step>>,  // all but the footnotes
+  pub readonly footnotes: List<Footnote>,
 }
+  claim is_as_wide(@gutter.bytes, @gutter_width)
+
+  // The columns fit across the page, and the tides across a column.
+  claim @columns * @column_width + (@columns - 1) * @gutter_width <= @width
+  claim @margin_width + @tides_across * @tide_width <= @column_width
 
 // Returns how wide each of the band's lines is.
 pub fn Layout.width_of(self, band: Band) -> Size {
@@ -77,8 +83,8 @@ fn Draft.finished(self) -> Layout {
 
   columns = @columns else 1
   gutter = @gutter else "  "
-  gutters = typeset.width_of(gutter) catch _ { panic("the gutter was checked as it was read") }
-  column_width = Measure.of((width - gutters * (columns - 1)) / columns) else fail Mistake {
+  gutter_width = typeset.width_of(gutter) catch _ { panic("the gutter was checked as it was read") }
+  column_width = Measure.of((width - gutter_width * (columns - 1)) / columns) else fail Mistake {
     line: none,
     message: "a width of {width} has no room for {columns} columns and their gutters",
   }
@@ -95,6 +101,7 @@ fn Draft.finished(self) -> Layout {
     height,
     columns,
     gutter,
+    gutter_width,
     column_width,
     margin_width: @margin_width,
     tides_across: @tides_across,

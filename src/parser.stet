@@ -5,7 +5,7 @@ import scan
 import ./formula { Field, Formula, Group, Operator, Summary, Total }
 import ./mistake { Problem }
 import ./number { Number }
-import ./typeset { Align, Format, Measure, max_measure }
+import ./typeset { Align, Fill, Format, Measure, max_measure }
 
 const name_bytes = ascii_set_where(c => c is 'a'..='z' | 'A'..='Z' | '0'..='9' | '_')
 const number_bytes = ascii_set("0123456789.")

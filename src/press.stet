@@ -1,6 +1,6 @@
 // Runs a layout's bands over the tides, and gives the lines of a day, a column or a page.
-import unicode
 import ./band { Band, Footnote, Scope, Step }
+import ./block { Block }
 import ./evaluate { Evaluator, Spot }
 import ./formula { Formula }
 import ./layout { Layout }
@@ -9,7 +9,7 @@ import ./paging { Column, Frame, Page, Place }
 import ./parser { Template }
 import ./span { Span }
 import ./timetable { Timetable }
-import ./typeset
+import ./typeset { is_as_wide, is_line_of }
 
 // Measuring runs the same code as printing, so that the two agree, but only the number of lines
 // counts. It passes over a formula that fails, since the page may only be a try. If the page is
@@ -23,15 +23,22 @@ pub fn Press.new(layout: Layout, timetable: Timetable, pass: Pass) -> Press {
 }
 
 // The lines that go above and below a page's columns, or a column's days.
-pub data FrameLines { above: List<Text>, below: List<Text> }
+pub data FrameLines { above: Block, below: Block }
 
-pub fn FrameLines.height(self) -> Size { @above.size + @below.size }
+pub fn FrameLines.height(self) -> Size { @above.height() + @below.height() }
 
 pub fn Press.frame(edit self, frame: Frame) -> FrameLines {
+  claim if succeeds {
+    result.above.width == result.below.width
+      and result.above.width
+        == if frame is :of_page(_) { @layout.width } else { @layout.column_width }
+  }
+
   match frame {
     :of_page(page) => {
       spot = Spot { tide: @timetable.tides_in(page.days).start, page }
-      below = @footnotes(spot) + @band(:page_footing, spot)
+      var below = @footnotes(spot)
+      below.add_below(@band(:page_footing, spot))
       FrameLines { above: @band(:page_heading, spot), below }
     }
     :of_column(page, column) => {
@@ -41,12 +48,14 @@ pub fn Press.frame(edit self, frame: Frame) -> FrameLines {
   }
 }
 
-fn Press.footnotes(edit self, page: Spot) -> List<Text> {
+fn Press.footnotes(edit self, page: Spot) -> Block {
+  claim if succeeds { result.width == @layout.width }
+
   layout = @layout
   tides = @timetable.tides_in(page.its_page().days)
-  var lines = List<Text>()
+  var lines = Block(layout.width)
   for footnote in layout.footnotes {
-    if @applies(footnote, tides) { lines.append(@footnote(footnote, page)) }
+    if @applies(footnote, tides) { lines.add_below(@footnote(footnote, page)) }
   }
 
   lines
@@ -61,11 +70,13 @@ fn Press.applies(edit self, footnote: Footnote, tides: Span) -> Bool {
 }
 
 // The mark is set before the first line, and the other lines are indented to match.
-fn Press.footnote(edit self, footnote: Footnote, page: Spot) -> List<Text> {
+fn Press.footnote(edit self, footnote: Footnote, page: Spot) -> Block {
+  claim if succeeds { result.width == @layout.width }
+
   if footnote.mark.is_empty() { return @run(footnote.steps, :page, page, @layout.width) }
 
   label = "{footnote.mark} "
-  indent = unicode.display_width(label)
+  indent = typeset.width_of(label) catch _ { panic("the mark was checked as it was read") }
   width = Size.of(@layout.width - indent)
     else fail Mistake { line: footnote.line, message: "this mark is wider than the page" }
   lines = @run(footnote.steps, :page, page, width)
@@ -73,20 +84,24 @@ fn Press.footnote(edit self, footnote: Footnote, page: Spot) -> List<Text> {
     fail @blame(Problem { message: "this mark has no footnote" }, footnote.line, :page, page)
   }
 
-  typeset.with_margin([label], indent, lines, width)
+  var marked = Block.repeating(label, indent, 1)
+  marked.add_right(lines)
+  marked
 }
 
-pub fn Press.page(edit self, number: Int, page: Page) -> List<Text> {
-  place = Place { number, days: page.days }
-  frame = @frame(:of_page(place))
-  room = room_left(@layout.height, frame.height())
-  var columns = List<List<Text>>()
-  for at, column in page.columns { columns.push(@column(place, at + 1, column, room)) }
-  columns.grow_to(@layout.columns, [])
+pub fn Press.page(edit self, number: Int, page: Page) -> Block {
+  claim if succeeds { result.lines.size == @layout.height }
+  claim if succeeds {
+    every line in result.lines { is_line_of(line, @layout.width) }
+  }
 
-  body = typeset.side_by_side(columns, @layout.column_width, @layout.gutter, @layout.width)
-  lines = frame.above + body + frame.below
-  for line in lines {
+  place = Place { number, days: page.days }
+  FrameLines { above, below } = @frame(:of_page(place))
+  room = room_left(@layout.height, above.height() + below.height())
+  var lines = above
+  lines.add_below(@columns(place, page.columns, room))
+  lines.add_below(below)
+  for line in lines.lines {
     typeset.check_width(line, @layout.width) catch problem {
       fail Mistake { line: none, message: "for page {number}, {problem.message}" }
     }
@@ -95,23 +110,47 @@ pub fn Press.page(edit self, number: Int, page: Page) -> List<Text> {
   lines
 }
 
-fn Press.column(edit self, page: Place, number: Int, column: Column, room: Size) -> List<Text> {
-  place = Place { number, days: column.days }
-  frame = @frame(:of_column(page, place))
-  var days = List<Text>()
-  for day in column.days.start..column.days.end {
-    days.append(@day(day, day == column.days.start, page, place))
+// A column that the page has no days for is left blank.
+fn Press.columns(edit self, page: Place, columns: [Column], room: Size) -> Block {
+  claim if succeeds { result.width == @layout.width and result.lines.size == room }
+
+  layout = @layout
+  gutter = Block.repeating(layout.gutter, layout.gutter_width, room)
+  var lines = Block.blank(0, room)
+  for at in 0..layout.columns {
+    invariant lines.width == at * layout.column_width + max(at - 1, 0) * layout.gutter_width
+
+    if at > 0 { lines.add_right(gutter) }
+    if at < columns.size {
+      lines.add_right(@column(page, at + 1, columns[at], room))
+    } else {
+      lines.add_right(Block(layout.column_width))
+    }
   }
 
-  frame.above + days + @blank_lines(room_left(room, frame.height() + days.size)) + frame.below
+  lines.widen_to(layout.width)
+  lines
+}
+
+fn Press.column(edit self, page: Place, number: Int, column: Column, room: Size) -> Block {
+  claim if succeeds {
+    result.width == @layout.column_width and result.lines.size == room
+  }
+
+  place = Place { number, days: column.days }
+  FrameLines { above, below } = @frame(:of_column(page, place))
+  var lines = above
+  for day in column.days.start..column.days.end {
+    lines.add_below(@day(day, day == column.days.start, page, place))
+  }
+
+  lines.add_below(Block.blank(lines.width, room_left(room, lines.height() + below.height())))
+  lines.add_below(below)
+  lines
 }
 
 fn room_left(room: Size, used: Size) -> Size {
   Size.of(room - used) else panic("what's printed is as tall as it was measured to be")
-}
-
-fn Press.blank_lines(self, count: Size) -> List<Text> {
-  List.filled(count, typeset.blank(@layout.column_width))
 }
 
 // A month's heading goes with its first day, and its footing with its last, so that neither is
@@ -123,45 +162,64 @@ pub fn Press.day(
   opens_column: Bool,
   page: Place? = none,
   column: Place? = none,
-) -> List<Text> {
+) -> Block {
+  claim if succeeds { result.width == @layout.column_width }
+
   tides = @timetable.days[day]
   month = @timetable.month_of(tides.start)
   spot = Spot { tide: tides.start, page, column }
   opens_month = tides.start == month.start
 
-  var lines = List<Text>()
+  var lines = Block(@layout.column_width)
   if not opens_column {
-    lines.append(@band(if opens_month { :between_months } else { :between_days }, spot))
+    lines.add_below(@band(if opens_month { :between_months } else { :between_days }, spot))
   }
 
   if opens_month or opens_column {
-    lines.append(@band(:month_heading, Spot { ..spot, is_carried: not opens_month }))
+    lines.add_below(@band(:month_heading, Spot { ..spot, is_carried: not opens_month }))
   }
 
-  lines.append(@band(:day_heading, spot))
-  lines.append(@tides(tides, spot))
-  lines.append(@band(:day_footing, spot))
-  if tides.end == month.end { lines.append(@band(:month_footing, spot)) }
+  lines.add_below(@band(:day_heading, spot))
+  lines.add_below(@tides(tides, spot))
+  lines.add_below(@band(:day_footing, spot))
+  if tides.end == month.end { lines.add_below(@band(:month_footing, spot)) }
   lines
 }
 
 // A day has as many rows as its tides need, and its margin goes beside them.
-fn Press.tides(edit self, tides: Span, day: Spot) -> List<Text> {
+fn Press.tides(edit self, tides: Span, day: Spot) -> Block {
+  claim if succeeds { result.width == @layout.column_width }
+
   across = @layout.tides_across
-  width = @layout.column_width - @layout.margin_width
-  var lines = List<Text>()
+  var rows = Block(@layout.column_width - @layout.margin_width)
   for first in tides.start..tides.end by across {
-    var row = List<List<Text>>()
-    for tide in first..min(first + across, tides.end) { row.push(@tide(Spot { ..day, tide })) }
-    lines.append(typeset.side_by_side(row, @layout.tide_width, "", width))
+    rows.add_below(@row(Span { start: first, end: min(first + across, tides.end) }, day))
   }
 
-  margin = @band(:day_margin, day)
-  typeset.with_margin(margin, @layout.margin_width, lines, width)
+  var lines = @band(:day_margin, day)
+  lines.add_right(rows)
+  lines
+}
+
+fn Press.row(edit self, tides: Span, day: Spot) -> Block {
+  proved require tides.end - tides.start <= @layout.tides_across
+  claim if succeeds { result.width == @layout.column_width - @layout.margin_width }
+
+  var row = @tide(Spot { ..day, tide: tides.start })
+  for tide in tides.start + 1..tides.end {
+    invariant row.width == (tide - tides.start) * @layout.tide_width
+
+    row.add_right(@tide(Spot { ..day, tide }))
+  }
+
+  row.widen_to(@layout.column_width - @layout.margin_width)
+  row
 }
 
 // No layout is allowed to leave a tide out.
-fn Press.tide(edit self, spot: Spot) -> List<Text> {
+fn Press.tide(edit self, spot: Spot) -> Block {
+  claim if succeeds { result.width == @layout.tide_width }
+
   lines = @band(:tide, spot)
   if @is_missing(lines) {
     fail Mistake { line: none, message: "`tide` prints nothing for {@subject(:tide, spot)}" }
@@ -170,30 +228,34 @@ fn Press.tide(edit self, spot: Spot) -> List<Text> {
   lines
 }
 
-fn Press.is_missing(self, lines: [Text]) -> Bool {
-  @pass == :printing and lines.all(line => line.is_blank())
+fn Press.is_missing(self, block: Block) -> Bool {
+  @pass == :printing and block.lines.all(line => line.is_blank())
 }
 
-fn Press.band(edit self, band: Band, spot: Spot) -> List<Text> {
+fn Press.band(edit self, band: Band, spot: Spot) -> Block {
+  claim if succeeds { result.width == @layout.width_of(band) }
+
   layout = @layout
-  steps = layout.bands.get(band) else return []
+  steps = layout.bands.get(band) else return Block(layout.width_of(band))
   @run(steps, band.scope, spot, layout.width_of(band))
 }
 
-fn Press.run(edit self, steps: [Step], scope: Scope, spot: Spot, width: Size) -> List<Text> {
-  var lines = List<Text>()
+fn Press.run(edit self, steps: [Step], scope: Scope, spot: Spot, width: Size) -> Block {
+  claim if succeeds { result.width == width }
+
+  var lines = Block(width)
   for step in steps {
     match step {
-      :print(line, template) => lines.push(@set(template, spot, width) catch problem {
+      :print(line, template) => lines.add_line(@set(template, spot, width) catch problem {
         fail @blame(problem, line, scope, spot)
       })
-      :wrap(line, text) => lines.append(@wrap(text, spot, width) catch problem {
+      :wrap(line, text) => lines.add_below(@wrap(text, spot, width) catch problem {
         if @pass == :printing { fail @blame(problem, line, scope, spot) }
-        [""]
+        Block.blank(width, 1)
       })
       :choose(arms) => for arm in arms {
         if @holds(arm.condition, arm.line, scope, spot) {
-          lines.append(@run(arm.steps, scope, spot, width))
+          lines.add_below(@run(arm.steps, scope, spot, width))
           break
         }
       }
@@ -210,12 +272,19 @@ fn Press.holds(edit self, condition: Formula, line: Int, scope: Scope, spot: Spo
   }
 }
 
-fn Press.wrap(edit self, text: Formula, spot: Spot, width: Size) -> List<Text> {
-  typeset.set_paragraph(@evaluator.value(text, spot).plain_text(), width)
+fn Press.wrap(edit self, text: Formula, spot: Spot, width: Size) -> Block {
+  var lines = Block(width)
+  for line in typeset.set_paragraph(@evaluator.value(text, spot).plain_text(), width) {
+    lines.add_line(line)
+  }
+
+  lines
 }
 
 fn Press.set(edit self, template: Template, spot: Spot, width: Size) -> Text {
-  if @pass == :measuring { return "" }
+  claim if succeeds { is_as_wide(result.bytes, width) }
+
+  if @pass == :measuring { return typeset.blank(width) }
   texts = template.texts.map(text => @evaluator.value(text, spot).plain_text())
   typeset.set_line(texts, template.fills, width)
 }

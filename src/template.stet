@@ -6,11 +6,11 @@ const line_stops = ascii_set("\{}")
 const quoted_stops = ascii_set("\{}\"")
 
 // A printed line. Each fill stretches between two of the texts.
-pub data Template { texts: List<Formula>, fills: List<Text> }
+pub data Template { texts: List<Formula>, fills: List<Fill> }
 
 // Reads the rest of the line, which follows its bar.
 pub fn Parser.template(edit self) -> Template {
-  var texts = List<Formula>(), fills = List<Text>()
+  var texts = List<Formula>(), fills = List<Fill>()
   loop {
     texts.push(@text_until(line_stops) catch TooDeep(_) { fail formula.too_deep() })
     if @input.is_at_end() { return Template { texts, fills } }
@@ -25,7 +25,7 @@ pub fn Parser.paragraph(edit self) -> Formula {
   text
 }
 
-fn Parser.fill(edit self) -> Text {
+fn Parser.fill(edit self) -> Fill {
   @demand("\{")
   @demand("fill")
   character: Text = if @is_at_quote() { @literal() } else { " " }

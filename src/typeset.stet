@@ -45,7 +45,11 @@ fn Format.pad(self, text: Str) -> Text {
   }
 }
 
-pub fn blank(width: Size) -> Text { " ".repeat(width) }
+pub fn blank(width: Size) -> Text {
+  claim result.bytes == repeated_byte(' ', width)
+
+  " ".repeat(width)
+}
 
 fn spare_room(text: Str, room: Size, holder: Str) -> Size {
   width = width_of(text)
@@ -53,9 +57,27 @@ fn spare_room(text: Str, room: Size, holder: Str) -> Size {
     else fail Problem { message: "`{text}` is {width} wide, but {holder} has room for {room}" }
 }
 
+// Says that the text is all printable ASCII, in which each byte takes one cell.
+fn is_plain(text: Str) -> Bool { text.bytes.all(byte => byte is ' '..='~') }
+
+// This is as much as can be said of a width that stays true when texts are joined. For text that
+// isn't plain, there's `check_width`.
+pub spec fn is_as_wide(text: [u8], width: Int) -> Bool {
+  text.size == width or any byte in text { byte is not ' '..='~' }
+}
+
+// Says that the text takes exactly one line, of exactly this width.
+pub spec fn is_line_of(text: Str, width: Int) -> Bool {
+  not text.has('\n')
+    and not text.has('\u{c}')
+    and width == if is_plain(text) { text.size } else { unicode.display_width(text) }
+}
+
 // A tab or a line break has no width that a page could rely on, so it's refused.
 pub fn width_of(text: Str) -> Size {
-  if text.bytes.all(byte => byte is ' '..='~') { return text.size }
+  claim if succeeds { is_line_of(text, result) }
+
+  if is_plain(text) { return text.size }
 
   for character in text.chars {
     if character.is_unsafe_to_print() {
@@ -69,6 +91,11 @@ pub fn width_of(text: Str) -> Size {
 // Widths don't always add up. Two characters may join into one picture where their texts meet, as a
 // heart and U+FE0F do, or be parted by a fill. So a finished line is measured again.
 pub fn check_width(line: Str, width: Size) {
+  proved require is_as_wide(line.bytes, width)
+  claim if succeeds { is_line_of(line, width) }
+
+  if is_plain(line) { return }
+
   found = width_of(line)
   if found != width {
     fail Problem {
@@ -77,14 +104,21 @@ pub fn check_width(line: Str, width: Size) {
   }
 }
 
-// Returns a line of exactly `width`. Each of `fills` is one cell wide, and goes between two of
-// `texts`. They share the spare room equally, and the later ones take any that's left over.
-pub fn set_line(texts: [Text], fills: [Text], width: Size) -> Text {
+// One character, one cell wide.
+pub type Fill = Text where it.size == 1 or not is_plain(it)
+
+// Returns a line of exactly `width`. Each of `fills` goes between two of `texts`. They share the
+// spare room equally, and the later ones take any that's left over.
+pub fn set_line(texts: [Text], fills: [Fill], width: Size) -> Text {
   require texts.size == fills.size + 1
+  claim if succeeds { is_as_wide(result.bytes, width) }
 
   var spare = spare_room(texts.join(""), width, "the line")
   var line: Text = texts[0]
+  proof join_adds_nothing(texts)
   for at, fill in fills {
+    invariant is_as_wide(line.bytes + texts[at + 1..].flat_map(text => text.bytes), width - spare)
+
     share = spare / (fills.size - at)
     line += fill.repeat(share) + texts[at + 1]
     spare -= share
@@ -93,39 +127,19 @@ pub fn set_line(texts: [Text], fills: [Text], width: Size) -> Text {
   line + blank(spare)
 }
 
+proof fn join_adds_nothing(texts: [Text]) {
+  claim texts.join("").bytes == texts.flat_map(text => text.bytes)
+
+  if texts.size > 0 { join_adds_nothing(texts[..texts.size - 1]) }
+}
+
 // Breaks a text at its spaces, and returns lines of exactly `width`.
 pub fn set_paragraph(text: Str, width: Size) -> List<Text> {
+  claim if succeeds {
+    every line in result { is_as_wide(line.bytes, width) }
+  }
+
   _ = width_of(text)
   rows = wrapping.at_spaces(text, F64(width), word => F64(unicode.display_width(word)))
   rows.map(row => set_line([row], [], width))
-}
-
-// Joins blocks line by line, and pads each line to `width`. Short blocks end in blank lines.
-pub fn side_by_side(
-  blocks: [List<Text>],
-  block_width: Size,
-  gutter: Str,
-  width: Size,
-) -> List<Text> {
-  var height = 0
-  for block in blocks { height = max(height, block.size) }
-
-  spare = width - blocks.size * block_width - (blocks.size - 1) * unicode.display_width(gutter)
-  List.filled_by(height, row => {
-    blocks.map(block => line_or_blank(block, row, block_width)).join(gutter) + blank(spare)
-  })
-}
-
-fn line_or_blank(block: [Text], row: Size, width: Size) -> Text { block.get(row) else blank(width) }
-
-// Sets a margin to the left of a body. The shorter of the two is made up with blank lines.
-pub fn with_margin(
-  margin: [Text],
-  margin_width: Size,
-  body: [Text],
-  body_width: Size,
-) -> List<Text> {
-  List.filled_by(max(margin.size, body.size), row => {
-    line_or_blank(margin, row, margin_width) + line_or_blank(body, row, body_width)
-  })
 }
