@@ -2,7 +2,13 @@
 // which can drop a line or cut one short.
 import ./typeset { blank, is_as_wide }
 
-pub type Block { pub readonly lines: List<Text>, pub readonly width: Size }
+pub type Block {
+  pub readonly lines: List<Text>,
+  pub readonly width: Size,
+
+  // The positions of the tides that are set in it, in reading order. This is only for the proofs.
+  pub readonly tides: ProofOnly<List<Int>> = proof_only([]),
+}
   claim every line in @lines { is_as_wide(line, @width) }
 
 // Returns a block with no lines yet.
@@ -20,9 +26,17 @@ pub fn Block.blank(width: Size, height: Size) -> Block {
 
 pub fn Block.height(self) -> Size { @lines.size }
 
+// Records that these lines are what the `tide` band gave for this tide.
+pub fn Block.record_tide(edit self, tide: Size) {
+  proved require @tides.is_empty()
+  claim @tides == [tide] and @lines == old @lines and @width == old @width
+
+  @tides = proof_only([tide])
+}
+
 pub fn Block.add_line(edit self, take line: Text) {
   proved require is_as_wide(line, @width)
-  claim @lines == old @lines + [old line] and @width == old @width
+  claim @lines == old @lines + [old line] and @width == old @width and @tides == old @tides
 
   @lines.push(line)
 }
@@ -30,7 +44,9 @@ pub fn Block.add_line(edit self, take line: Text) {
 pub fn Block.add_below(edit self, take lower: Block) {
   proved require lower.width == @width
   claim @lines == old @lines + old lower.lines and @width == old @width
+  claim @tides == old @tides + old lower.tides
 
+  @tides = proof_only(@tides + lower.tides)
   @lines.append(take lower.lines)
 }
 
@@ -38,6 +54,7 @@ pub fn Block.add_below(edit self, take lower: Block) {
 pub fn Block.add_right(edit self, right: Block) {
   claim @width == old @width + right.width and @lines.size == max(old @lines.size, right.lines.size)
   claim every row, line in @lines { line.bytes == (old self).row(row) + right.row(row) }
+  claim @tides == old @tides + right.tides
 
   while @lines.size < right.lines.size { @lines.push(blank(@width)) }
   for row in 0..@lines.size {
@@ -49,6 +66,7 @@ pub fn Block.add_right(edit self, right: Block) {
   }
 
   @width += right.width
+  @tides = proof_only(@tides + right.tides)
 }
 
 pub spec fn Block.row(self, row: Size) -> [u8] {

@@ -59,7 +59,7 @@ pub fn paginate<E>(days: [Day], grid: Grid, measure: fn(Frame) -> Size fails E) 
   pages
 }
 
-spec fn days_in(columns: [Column]) -> [Int] {
+pub spec fn days_in(columns: [Column]) -> [Int] {
   columns.flat_map(column => range_list(column.days.start, column.days.end))
 }
 

@@ -5,7 +5,7 @@ import ./evaluate { Evaluator, Spot }
 import ./formula { Formula }
 import ./layout { Layout }
 import ./mistake { Mistake, Problem }
-import ./paging { Column, Frame, Page, Place }
+import ./paging { Column, Frame, Page, Place, days_in }
 import ./parser { Template }
 import ./span { Span }
 import ./timetable { Timetable }
@@ -29,6 +29,10 @@ pub fn FrameLines.height(self) -> Size { @above.height() + @below.height() }
 
 pub fn Press.frame(edit self, frame: Frame) -> FrameLines {
   claim if succeeds {
+    result.above.tides.is_empty() and result.below.tides.is_empty()
+  }
+
+  claim if succeeds {
     result.above.width == result.below.width
       and result.above.width
         == if frame is :of_page(_) { @layout.width } else { @layout.column_width }
@@ -49,7 +53,7 @@ pub fn Press.frame(edit self, frame: Frame) -> FrameLines {
 }
 
 fn Press.footnotes(edit self, page: Spot) -> Block {
-  claim if succeeds { result.width == @layout.width }
+  claim if succeeds { result.width == @layout.width and result.tides.is_empty() }
 
   layout = @layout
   tides = @timetable.tides_in(page.its_page().days)
@@ -71,7 +75,7 @@ fn Press.applies(edit self, footnote: Footnote, tides: Span) -> Bool {
 
 // The mark is set before the first line, and the other lines are indented to match.
 fn Press.footnote(edit self, footnote: Footnote, page: Spot) -> Block {
-  claim if succeeds { result.width == @layout.width }
+  claim if succeeds { result.width == @layout.width and result.tides.is_empty() }
 
   if footnote.mark.is_empty() { return @run(footnote.steps, :page, page, @layout.width) }
 
@@ -90,6 +94,8 @@ fn Press.footnote(edit self, footnote: Footnote, page: Spot) -> Block {
 }
 
 pub fn Press.page(edit self, number: Int, page: Page) -> Block {
+  proved require page.columns.size <= @layout.columns
+  claim if succeeds { result.tides == @timetable.tides_on(days_in(page.columns)) }
   claim if succeeds { result.lines.size == @layout.height }
   claim if succeeds {
     every line in result.lines { is_line_of(line, @layout.width) }
@@ -112,6 +118,8 @@ pub fn Press.page(edit self, number: Int, page: Page) -> Block {
 
 // A column that the page has no days for is left blank.
 fn Press.columns(edit self, page: Place, columns: [Column], room: Size) -> Block {
+  proved require columns.size <= @layout.columns
+  claim if succeeds { result.tides == @timetable.tides_on(days_in(columns)) }
   claim if succeeds { result.width == @layout.width and result.lines.size == room }
 
   layout = @layout
@@ -119,6 +127,7 @@ fn Press.columns(edit self, page: Place, columns: [Column], room: Size) -> Block
   var lines = Block.blank(0, room)
   for at in 0..layout.columns {
     invariant lines.width == at * layout.column_width + max(at - 1, 0) * layout.gutter_width
+    invariant lines.tides == @timetable.tides_on(days_in(columns[..min(at, columns.size)]))
 
     if at > 0 { lines.add_right(gutter) }
     if at < columns.size {
@@ -134,6 +143,10 @@ fn Press.columns(edit self, page: Place, columns: [Column], room: Size) -> Block
 
 fn Press.column(edit self, page: Place, number: Int, column: Column, room: Size) -> Block {
   claim if succeeds {
+    result.tides == @timetable.tides_on(range_list(column.days.start, column.days.end))
+  }
+
+  claim if succeeds {
     result.width == @layout.column_width and result.lines.size == room
   }
 
@@ -141,6 +154,8 @@ fn Press.column(edit self, page: Place, number: Int, column: Column, room: Size)
   FrameLines { above, below } = @frame(:of_column(page, place))
   var lines = above
   for day in column.days.start..column.days.end {
+    invariant lines.tides == @timetable.tides_on(range_list(column.days.start, day))
+
     lines.add_below(@day(day, day == column.days.start, page, place))
   }
 
@@ -164,6 +179,7 @@ pub fn Press.day(
   column: Place? = none,
 ) -> Block {
   claim if succeeds { result.width == @layout.column_width }
+  claim if succeeds { result.tides == @timetable.tides_on([day]) }
 
   tides = @timetable.days[day]
   month = @timetable.month_of(tides.start)
@@ -189,10 +205,13 @@ pub fn Press.day(
 // A day has as many rows as its tides need, and its margin goes beside them.
 fn Press.tides(edit self, tides: Span, day: Spot) -> Block {
   claim if succeeds { result.width == @layout.column_width }
+  claim if succeeds { result.tides == range_list(tides.start, tides.end) }
 
   across = @layout.tides_across
   var rows = Block(@layout.column_width - @layout.margin_width)
   for first in tides.start..tides.end by across {
+    invariant rows.tides == range_list(tides.start, first)
+
     rows.add_below(@row(Span { start: first, end: min(first + across, tides.end) }, day))
   }
 
@@ -204,10 +223,12 @@ fn Press.tides(edit self, tides: Span, day: Spot) -> Block {
 fn Press.row(edit self, tides: Span, day: Spot) -> Block {
   proved require tides.end - tides.start <= @layout.tides_across
   claim if succeeds { result.width == @layout.column_width - @layout.margin_width }
+  claim if succeeds { result.tides == range_list(tides.start, tides.end) }
 
   var row = @tide(Spot { ..day, tide: tides.start })
   for tide in tides.start + 1..tides.end {
     invariant row.width == (tide - tides.start) * @layout.tide_width
+    invariant row.tides == range_list(tides.start, tide)
 
     row.add_right(@tide(Spot { ..day, tide }))
   }
@@ -218,7 +239,9 @@ fn Press.row(edit self, tides: Span, day: Spot) -> Block {
 
 // No layout is allowed to leave a tide out.
 fn Press.tide(edit self, spot: Spot) -> Block {
-  claim if succeeds { result.width == @layout.tide_width }
+  claim if succeeds {
+    result.width == @layout.tide_width and result.tides == [spot.tide]
+  }
 
   lines = @band(:tide, spot)
   if @is_missing(lines) {
@@ -234,14 +257,24 @@ fn Press.is_missing(self, block: Block) -> Bool {
 
 fn Press.band(edit self, band: Band, spot: Spot) -> Block {
   claim if succeeds { result.width == @layout.width_of(band) }
+  claim if succeeds {
+    result.tides == if band == :tide { [spot.tide] } else { [] }
+  }
 
   layout = @layout
-  steps = layout.bands.get(band) else return Block(layout.width_of(band))
-  @run(steps, band.scope, spot, layout.width_of(band))
+  width = layout.width_of(band)
+  var lines = if layout.bands.get(band) is some(steps) {
+    @run(steps, band.scope, spot, width)
+  } else {
+    Block(width)
+  }
+
+  if band == :tide { lines.record_tide(spot.tide) }
+  lines
 }
 
 fn Press.run(edit self, steps: [Step], scope: Scope, spot: Spot, width: Size) -> Block {
-  claim if succeeds { result.width == width }
+  claim if succeeds { result.width == width and result.tides.is_empty() }
 
   var lines = Block(width)
   for step in steps {

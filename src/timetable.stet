@@ -112,3 +112,21 @@ pub spec fn Timetable.is_tides_in(self, found: Span, days: Span) -> Bool {
     found.has(at) == any day in days.start..days.end { @days[day].has(at) }
   }
 }
+
+// Returns the positions of these days' tides, a whole day at a time.
+pub spec fn Timetable.tides_on(self, days: [Int]) -> [Int] {
+  days.flat_map(day => @tides_of_day(day))
+}
+
+spec fn Timetable.tides_of_day(self, day: Int) -> [Int] {
+  if 0 <= day < @days.size { range_list(@days[day].start, @days[day].end) } else { [] }
+}
+
+pub proof fn days_follow_on(timetable: Timetable, start: Int, end: Int) {
+  require 0 <= start < end <= timetable.days.size
+  claim timetable.days[start].start < timetable.days[end - 1].end
+  claim timetable.tides_on(range_list(start, end))
+    == range_list(timetable.days[start].start, timetable.days[end - 1].end)
+
+  if start + 1 < end { days_follow_on(timetable, start, end - 1) }
+}
