@@ -1,20 +1,57 @@
 // Makes a booklet in three passes: it measures each day, shares the days out, and prints the pages.
+import ./block { Block }
 import ./layout { Layout }
 import ./mistake { Mistake }
-import ./paging { Day, Grid, Page, TooTall }
+import ./paging { Day, Grid, Page, TooTall, days_in }
 import ./press { Press }
-import ./timetable { Timetable }
+import ./timetable { Timetable, days_follow_on }
+import ./typeset { is_line_of }
 
 const form_feed = "\u{c}"
 
-pub fn typeset(layout: Layout, timetable: Timetable) -> Text {
-  var printer = Press(layout, timetable, :printing), output = ""
-  for at, page in plan(layout, timetable) {
-    if at > 0 { output.add(form_feed) }
-    for line in printer.page(at + 1, page).lines { output.add("{line}\n") }
+// The text is all that's kept. The pages that it was made of are only for the proofs.
+pub type Booklet { pub readonly text: Text, pub readonly pages: ProofOnly<List<Block>> }
+  claim @text.bytes == @pages.map(page => text_of(page.lines)).join(form_feed.bytes)
+
+spec fn text_of(lines: [Text]) -> [u8] { lines.flat_map(line => line.bytes + ['\n']) }
+
+pub fn typeset(layout: Layout, timetable: Timetable) -> Booklet {
+  // Whoever reads the pages in order meets every tide once, in order.
+  claim if succeeds {
+    result.pages.flat_map(page => page.tides) == range_list(0, timetable.tides.size)
   }
 
-  output
+  claim if succeeds {
+    every page in result.pages { has_size(page, layout) }
+  }
+
+  planned = plan(layout, timetable)
+  var printer = Press(layout, timetable, :printing), text = ""
+  spec var pages: [Block] = []
+  for at, page in planned {
+    invariant pages.size == at and every done in pages { has_size(done, layout) }
+    invariant text.bytes == pages.map(done => text_of(done.lines)).join(form_feed.bytes)
+    invariant pages.flat_map(done => done.tides)
+      == timetable.tides_on(planned[..at].flat_map(done => days_in(done.columns)))
+
+    block = printer.page(at + 1, page)
+    if at > 0 { text.add(form_feed) }
+    add_lines(edit text, block.lines)
+    spec pages = pages + [block]
+  }
+
+  proof days_follow_on(timetable, 0, timetable.days.size)
+  Booklet { text, pages: proof_only(pages) }
+}
+
+spec fn has_size(page: Block, layout: Layout) -> Bool {
+  page.lines.size == layout.height and every line in page.lines { is_line_of(line, layout.width) }
+}
+
+fn add_lines(edit text: Text, lines: [Text]) {
+  claim text.bytes == old text.bytes + text_of(lines)
+
+  for line in lines { text.add("{line}\n") }
 }
 
 fn plan(layout: Layout, timetable: Timetable) -> List<Page> {

@@ -5,7 +5,7 @@ fn printed(source: Str, tides: [Str]) -> Text {
   rows = tides.map(tide => "2027-{tide.replace(" ", ",")}\n").join("")
   {
     timetable = Timetable(predictions.read("date,time,kind,height\n{rows}").tides)
-    typeset(layout.read(source), timetable)
+    typeset(layout.read(source), timetable).text
   } catch e {
     e.in_file("layout")
   }

@@ -39,6 +39,22 @@ fn split(assignment: Assignment) -> (Text, Text) {
 
 // The whole booklet is made before any of it is printed, so a mistake leaves no partial one.
 fn run(options: Options) {
+  claim before io.with_stdout(_) { booklet.typeset returned _ }
+  claim never uses Stdout except [io.with_stdout]
+
+  // What's printed is the booklet of the tides that were read.
+  claim before Timetable.new(tides) {
+    any predictions.read(_) returned supplied { identical(tides, supplied.tides) }
+  }
+
+  claim before booklet.typeset(_, tides) {
+    any Timetable.new(_) returned sorted { identical(tides, sorted) }
+  }
+
+  claim if succeeds {
+    any booklet.typeset(_, _) returned made { io.printed() == made.text.bytes }
+  }
+
   layout_text = read_file(options.layout)
   predictions_text = read_file(options.predictions)
   supplied = blaming(options.predictions, () => predictions.read(predictions_text))
@@ -50,7 +66,7 @@ fn run(options: Options) {
 
   pages = blaming(options.layout, () => booklet.typeset(layout.read(layout_text, given), timetable))
 
-  io.with_stdout(print => print(pages)) catch e {
+  io.with_stdout(print => print(pages.text)) catch e {
     fail Failure.write_failed("the output is incomplete: {e}")
   }
 }

@@ -304,7 +304,7 @@ fn printed(samples: [Sample], has_offsets: Bool, design: Design) -> Text {
   {
     supplied = predictions.read("date,time,kind,height,id\n{rows.join("")}")
     given = layout.Given { extra_columns: supplied.extra_columns }
-    booklet.typeset(layout.read(design.source(), given), Timetable(supplied.tides))
+    booklet.typeset(layout.read(design.source(), given), Timetable(supplied.tides)).text
   } catch Mistake(mistake) {
     // Of a day that's too tall, this keeps just the date.
     "refused {mistake.message.cut_text(" takes ").0}"

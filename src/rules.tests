@@ -49,7 +49,7 @@ fn print_booklet(samples: [Sample], shape: Shape) -> Text {
     bands,
   ].join("\n")
   tides = predictions.read("date,time,kind,height\n{rows}").tides
-  booklet.typeset(layout.read(source), Timetable(tides))
+  booklet.typeset(layout.read(source), Timetable(tides)).text
 }
 
 // Returns the date of the first day that doesn't fit on a page of its own, if there is one.
