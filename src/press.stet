@@ -55,6 +55,20 @@ pub fn Press.frame(edit self, frame: Frame) -> FrameLines {
 fn Press.footnotes(edit self, page: Spot) -> Block {
   claim if succeeds { result.width == @layout.width and result.tides.is_empty() }
 
+  // Each footnote is tried, and is set just if it applies.
+  claim before Press.footnote(_, footnote, _) {
+    last Press.applies(_, tried, _) returned true and identical(tried, footnote)
+  }
+
+  claim if succeeds {
+    every footnote in @layout.footnotes {
+      any Press.applies(_, tried, _) returned applies {
+        identical(tried, footnote)
+          and (not applies or any Press.footnote(_, set, _) returned _ { identical(set, footnote) })
+      }
+    }
+  }
+
   layout = @layout
   tides = @timetable.tides_in(page.its_page().days)
   var lines = Block(layout.width)
@@ -66,6 +80,18 @@ fn Press.footnotes(edit self, page: Spot) -> Block {
 }
 
 fn Press.applies(edit self, footnote: Footnote, tides: Span) -> Bool {
+  // It applies if one of these tides passes its test, and only then.
+  claim before Press.holds(_, test, _, _, spot) {
+    identical(test, footnote.condition) and tides.has(spot.tide)
+  }
+
+  claim if succeeds and result { Press.holds returned true }
+  claim if succeeds and not result {
+    every tide in tides.start..tides.end {
+      any Press.holds(_, _, _, _, spot) returned false { spot.tide == tide }
+    }
+  }
+
   for tide in tides.start..tides.end {
     if @holds(footnote.condition, footnote.line, :tide, Spot { tide }) { return true }
   }
@@ -95,6 +121,11 @@ fn Press.footnote(edit self, footnote: Footnote, page: Spot) -> Block {
 
 pub fn Press.page(edit self, number: Int, page: Page) -> Block {
   proved require page.columns.size <= @layout.columns
+
+  // Every band and footnote on the page is told of this page and its days, and of no other.
+  claim before Press.run(_, _, _, spot, _) { spot.page == Place { number, days: page.days } }
+  claim before Press.applies(_, _, tides) { (old @timetable).is_tides_in(tides, page.days) }
+
   claim if succeeds { result.tides == @timetable.tides_on(days_in(page.columns)) }
   claim if succeeds { result.lines.size == @layout.height }
   claim if succeeds {
@@ -142,6 +173,10 @@ fn Press.columns(edit self, page: Place, columns: [Column], room: Size) -> Block
 }
 
 fn Press.column(edit self, page: Place, number: Int, column: Column, room: Size) -> Block {
+  claim before Press.run(_, _, _, spot, _) {
+    spot.page == page and spot.column == Place { number, days: column.days }
+  }
+
   claim if succeeds {
     result.tides == @timetable.tides_on(range_list(column.days.start, column.days.end))
   }
@@ -239,6 +274,7 @@ fn Press.row(edit self, tides: Span, day: Spot) -> Block {
 
 // No layout is allowed to leave a tide out.
 fn Press.tide(edit self, spot: Spot) -> Block {
+  claim before Press.run(_, _, _, given, _) { given == spot }
   claim if succeeds {
     result.width == @layout.tide_width and result.tides == [spot.tide]
   }
@@ -274,6 +310,7 @@ fn Press.band(edit self, band: Band, spot: Spot) -> Block {
 }
 
 fn Press.run(edit self, steps: [Step], scope: Scope, spot: Spot, width: Size) -> Block {
+  claim before Press.run(_, _, _, inner, _) { inner == spot }
   claim if succeeds { result.width == width and result.tides.is_empty() }
 
   var lines = Block(width)
