@@ -121,12 +121,16 @@ fn Press.footnote(edit self, footnote: Footnote, page: Spot) -> Block {
 
 pub fn Press.page(edit self, number: Int, page: Page) -> Block {
   proved require page.columns.size <= @layout.columns
+  proved require days_in(page.columns) == range_list(page.days.start, page.days.end)
 
   // Every band and footnote on the page is told of this page and its days, and of no other.
   claim before Press.run(_, _, _, spot, _) { spot.page == Place { number, days: page.days } }
   claim before Press.applies(_, _, tides) { (old @timetable).is_tides_in(tides, page.days) }
 
-  claim if succeeds { result.tides == @timetable.tides_on(days_in(page.columns)) }
+  claim if succeeds {
+    result.tides == @timetable.tides_on(range_list(page.days.start, page.days.end))
+  }
+
   claim if succeeds { result.lines.size == @layout.height }
   claim if succeeds {
     every line in result.lines { is_line_of(line, @layout.width) }
