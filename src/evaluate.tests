@@ -49,6 +49,13 @@ test "arithmetic is exact, and binds in the usual way" {
   expect outcome("999999999999 * 999999999999") == "error: a number is too large"
 }
 
+test "a product, a quotient or a mean is rounded with halves away from zero" {
+  sign = each("", "-")
+  expect outcome("{sign}0.000005 * 0.5") == "{sign}0.000003"
+  expect outcome("{sign}0.000005 / 2") == "{sign}0.000003"
+  expect outcome("day.mean(if hour == 4 then {sign}0.000005 else 0 where high)") == "{sign}0.000003"
+}
+
 test "each comparison, below, at and above a tie" {
   (symbol, expected) = each(
     ("<", "true false false"),
@@ -94,6 +101,29 @@ test "deep nesting is refused before the stack runs out" {
   expect outcome("(".repeat(400) + "1" + ")".repeat(400)) == "1"
   expect outcome(each("(", "-", "not ", "1 + ").repeat(100_000))
     == "error: this is nested too deeply"
+}
+
+test "the limits on nesting, decimals and widths can be reached" {
+  expect outcome("0" + " + 1".repeat(500)) == "500"
+  expect outcome("0" + " + 1".repeat(501)) == "error: this is nested too deeply"
+  expect outcome(`"{height:.6}"`) == "4.250000"
+  expect outcome(`"{time:10000}"`).size == 10_000
+}
+
+type SampleDay = Int where 0 <= it <= 2
+
+// Pages are tried with one start and many ends, and columns with one end and many starts.
+test "a total that was kept for other tides isn't used" (pages: List<(SampleDay, SampleDay)>) {
+  timetable = Timetable(predictions.read(sample).tides)
+  var reader = Parser(), evaluator = Evaluator(timetable, [])
+  reader.begin(`"{page.count()} {page.count(height == day.max(height))}"`)
+  counts = reader.formula()
+  for (a, b) in pages {
+    days = Span { start: min(a, b), end: max(a, b) + 1 }
+    tides = [3, 1, 2][days.start..days.end].sum()
+    found = evaluator.value(counts, Spot { tide: 0, page: Place { number: 1, days } })
+    expect found.plain_text() == "{tides} {days.end - days.start}"
+  }
 }
 
 test "a total covers its whole group, and no more" {

@@ -192,6 +192,8 @@ test "only a month's heading can ask if it was carried" {
 test "a wrong footnote is refused" {
   expect refusal_of([`footnote "*" when low`, `footnote "*" when high`])
     == "in:2: `*` is given twice"
+  expect refusal_of(["footnote \"\t\" when low"])
+    == "in:1: the control character U+0009 can't be printed"
   expect refusal_of([`footnote "*" when 1`]) == "in:1: `when` takes a test, and not a number"
   expect refusal_of([`footnote when page == 1`])
     == "in:1: `page` depends on the page, so it can't be after `when`"

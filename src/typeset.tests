@@ -37,3 +37,47 @@ test "what doesn't fit is refused" {
     message: "the control character U+0009 can't be printed",
   }
 }
+
+test "a control character is refused in a wrapped line, even where it could be a break" {
+  expect set_paragraph(each("a\nb", "a\tb", "a\u{c}b"), 9) fails Problem { .. }
+}
+
+table Word | text: Str  | cells: Int {
+  short    | "a"        | 1
+  long     | "harbor"   | 6
+  accented | "e\u{301}" | 1
+  wide     | "横浜"     | 4
+}
+
+type Narrow = Int where 1 <= it <= 16
+
+test "a line keeps all of its texts, and is refused only if they're too wide" (
+  first: Word,
+  others: List<Word>,
+  width: Narrow,
+) {
+  words = [first] + others.first_items(3)
+  texts = words.map(word => Text(word.text))
+  spare = width - words.sum(word => word.cells)
+  line = set_line(texts, List.filled(words.size - 1, Fill("_")), width) catch _ {
+    expect spare < 0
+    return
+  }
+
+  expect line.replace("_", "").trim_end() == texts.join("")
+  expect line.count("_") + line.count(" ") == spare
+}
+
+test "wrapping keeps every word in order, and is refused only if one is too wide" (
+  words: List<Word>,
+  width: Narrow,
+) {
+  text = words.map(word => Text(word.text)).join(" ")
+  lines = set_paragraph(text, width) catch _ {
+    expect words.any(word => word.cells > width)
+    return
+  }
+
+  expect lines.map(line => Text(line.trim_end())).join(" ") == text
+  expect lines.all(line => unicode.display_width(line) == width)
+}
