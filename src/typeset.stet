@@ -68,9 +68,10 @@ pub spec fn is_as_wide(text: [u8], width: Int) -> Bool {
 
 // Says that the text takes exactly one line, of exactly this width.
 pub spec fn is_line_of(text: Str, width: Int) -> Bool {
+  is_all_plain = every byte in text.bytes { byte is ' '..='~' }
   not text.has('\n')
     and not text.has('\u{c}')
-    and width == if is_plain(text) { text.size } else { unicode.display_width(text) }
+    and width == if is_all_plain { text.size } else { unicode.display_width(text) }
 }
 
 // A tab or a line break has no width that a page could rely on, so it's refused.
