@@ -76,6 +76,10 @@ pub spec fn Block.row(self, row: Size) -> [u8] {
 // Pads each line on the right.
 pub fn Block.widen_to(edit self, width: Size) {
   proved require @width <= width
+  claim @width == width and @lines.size == old @lines.size and @tides == old @tides
+  claim every row, line in @lines {
+    line.bytes == (old self).row(row) + repeated_byte(' ', width - old @width)
+  }
 
   if @width < width { @add_right(Block(width - @width)) }
 }

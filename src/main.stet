@@ -37,6 +37,9 @@ fn split(assignment: Assignment) -> (Text, Text) {
   (name, text)
 }
 
+// Besides the booklet, only `--help` goes to standard output.
+claim never uses Stdout except [run, cli.read, cli.report]
+
 // The whole booklet is made before any of it is printed, so a mistake leaves no partial one.
 fn run(options: Options) {
   claim before io.with_stdout(_) { booklet.typeset returned _ }
