@@ -6,10 +6,10 @@
   booklet is refused, with the date, and the editor makes the page taller or the bands shorter.
 - **Is a repeated row one tide or a mistake?** Two rows for the same moment are refused, with both
   line numbers, even if they agree. Nothing is merged or dropped.
-- **May a page's heading or footnotes compare its tides with those of other pages?** "The highest tide
-  of the month" describes a tide on the page, but depends on the rest, so such comparisons are
-  allowed. A test of the month or the booklet alone is refused. An editor can still word a comparison
-  so that it tells of other pages, and only banning them all would stop that.
+- **May a page's heading or footnotes compare its tides with those of other pages?** "The highest
+  tide of the month" describes a tide on the page, but depends on the rest, so such comparisons are
+  allowed. A test of the month or the booklet alone is refused. An editor can still word a
+  comparison so that it tells of other pages, and only banning them all would stop that.
 
 ## Rules that must always hold
 1. Every tide that I supplied is printed exactly once, however many fall on its day.
