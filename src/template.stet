@@ -34,6 +34,8 @@ fn Parser.fill(edit self) -> Fill {
   }
 
   @demand("}")
+
+  // allow(slow-guard): it looks at one character, once, as the layout is read.
   character
 }
 
