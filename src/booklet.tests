@@ -334,3 +334,15 @@ test "an emoji that's made of several characters is fine within one text" {
   expect shown("width 6\nheight 1\ntide\n|👍🏽❤\u{fe0f}\{fill}x", single_tides[..1])
     == "👍🏽❤\u{fe0f} x$"
 }
+
+test "a footnote can't tell of a tide on another page by way of its month" {
+  source = `
+    width 20
+    height 4
+    tide
+      |{day} {height}
+    footnote when month == booklet.highest(month)
+      |The top tide is here
+    `
+  expect printed(source, three_days).starts_with("layout:5: `booklet.highest` has to be compared")
+}
