@@ -1,3 +1,8 @@
+import ./evaluate { Evaluator, Spot }
+import ./formula { Field }
+import ./predictions
+import ./timetable { Timetable }
+
 fn refusal(text: Str) -> Text {
   _ = read(text) catch e { return e.in_file("in") }
   "accepted"
@@ -170,6 +175,31 @@ test "the same goes for the test that brings a footnote" {
   for test in own_tests.flat_map(test => disguises(test)) {
     expect refusal_of(["footnote when {test}"]) == "accepted"
   }
+}
+
+// Says whether the formula ever tells two tides of one month apart.
+fn varies_within_a_month(source: Str) -> Bool {
+  rows = "date,time,kind,height\n2027-01-30,04:05,high,4\n2027-01-31,10:30,low,1"
+  timetable = Timetable(predictions.read(rows).tides)
+  var reader = Parser(), evaluator = Evaluator(timetable, [])
+  reader.begin(source)
+  parsed = reader.formula()
+  evaluator.value(parsed, Spot { tide: 0 }) != evaluator.value(parsed, Spot { tide: 1 })
+}
+
+// A comparison that's the same for a whole month can't be about the tides on one of its pages.
+test "a wider total can be compared with just the values that tell a month's tides apart" {
+  fields = Field.all.filter(known => known.need is :tide | :day | :month and known.yields != :truth)
+  field = each(fields).name
+  total = "{each("month", "booklet")}.{each("first", "last", "highest", "lowest")}({field})"
+  is_allowed = varies_within_a_month(field)
+  for test in disguises("{field} == {total}") {
+    expect (refusal_of(["footnote when {test}"]) == "accepted") == is_allowed
+    expect (refusal_of(["page heading", "if page.any({test})", "end"]) == "accepted") == is_allowed
+  }
+
+  // By itself, any of them describes the page's own tides.
+  expect refusal_of(["footnote when {field} == {field}"]) == "accepted"
 }
 
 test "other bands may test a month or the booklet alone" {
