@@ -137,14 +137,15 @@ pub type Node =
 pub type Needs = Map<Need, Text>
 
 // What a formula's value is about. `height` and `height - month.mean(height)` are a tide's own, and
-// `month.mean(height) + 1` is wider. A test that's wider says nothing of any one tide.
-type Topic = constant | own | wider
+// `month.mean(height) + 1` is wider. A test that's wider says nothing of any one tide. A
+// constant is neither, and nor is `year`, which is the same for all of a month's tides.
+type Topic = neither | own | wider
 
 pub type Formula {
   pub readonly node: Frozen<Node>,  // Each use of a `let` shares its node.
   pub readonly yields: Type,
   pub readonly needs: Needs = Map(),
-  topic: Topic = :constant,
+  topic: Topic = :neither,
   depth: Int = 0,
 }
 
@@ -180,7 +181,7 @@ fn topic_of(node: Node, parts: [Formula]) -> Topic {
     // These may hand on a wider value as it is, whatever their other parts are about.
     :choice(..) | :binary(:otherwise, _, _) if has_wider => :wider
     _ if parts.any(part => part.topic == :own) => :own
-    else => if has_wider { :wider } else { :constant }
+    else => if has_wider { :wider } else { :neither }
   }
 }
 
@@ -219,7 +220,8 @@ pub fn of_text(value: Str) -> Formula { leaf(:text(value), :text) }
 pub fn of_field(field: Field) -> Formula {
   var needs: Needs = Map()
   needs[field.need] = field.name
-  Formula { node: Frozen.of(:field(field)), yields: field.yields, needs, topic: :own }
+  topic: Topic = if field.need == :month { :neither } else { :own }
+  Formula { node: Frozen.of(:field(field)), yields: field.yields, needs, topic }
 }
 
 // `column` is a position among the predictions' extra columns.

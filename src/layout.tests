@@ -104,12 +104,13 @@ test "a page's bands may compare its tides with their month" {
 }
 
 // Each of these is true or false of a whole month or booklet, whichever tide it's tried on.
-const wider_tests: [Str; 10] = [
+const wider_tests: [Str; 11] = [
   "booklet.max(height) > 5.5",
   "5.5 < 2 * month.max(height where high) - 1",
   "month.any(height > 5.5)",
   "booklet.highest(high)",
   "month.max(height) == booklet.max(height)",
+  "month == booklet.last(month)",
   `"{booklet.max(height):.0}" == "6"`,
   "day.max(booklet.max(height)) > 5.5",
   "(if high then booklet.max(height)) > 5.5",
@@ -117,7 +118,7 @@ const wider_tests: [Str; 10] = [
   "(month.max(height) otherwise height) > 5.5",
 ]
 
-// Each of these compares a value of the tide, or of its day or date, with a wider one.
+// Each of these compares a value of the tide, or of its day, with a wider one.
 const own_tests: [Str; 9] = [
   "height == month.max(height)",
   "0.9 * booklet.max(height) < height",
@@ -125,7 +126,7 @@ const own_tests: [Str; 9] = [
   "day.max(height) == month.max(height)",
   "day.count() == month.max(day.count())",
   "day.any(height == booklet.min(height))",
-  "month == booklet.last(month)",
+  "date == booklet.last(date)",
   "height > (if high then month.mean(height where high) else month.mean(height where low))",
   "height == booklet.max(height where month.count() > 9)",
 ]
