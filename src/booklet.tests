@@ -346,3 +346,10 @@ test "a footnote can't tell of a tide on another page by way of its month" {
     `
   expect printed(source, three_days).starts_with("layout:5: `booklet.highest` has to be compared")
 }
+
+test "`between days` goes before a month's first day too, unless there's a `between months`" {
+  source = "width 2\nheight 5\ntide\n|\{day}\nbetween days\n|--"
+  expect shown(source, single_tides[2..]) == "30$\n--$\n31$\n--$\n1 $"
+  expect shown(source + "\nbetween months\n|==", single_tides[2..]) == "30$\n--$\n31$\n==$\n1 $"
+  expect shown(source + "\nbetween months", single_tides[2..]) == "30$\n--$\n31$\n1 $\n  $"
+}
