@@ -66,11 +66,12 @@ fn first_tall_day(sorted: [Sample], shape: Shape) -> Text? {
 
 fn top_of(samples: [Sample]) -> Int { samples.map(s => Int(s.level)).max() else panic("no tides") }
 
-// Returns the tides in one column's lines, and checks their marks and their months' headings.
+// Returns the tides in one column's lines, and checks their marks, headings and rules.
 fn read_column(lines: [Text], all: [Sample], before: [Sample]) -> List<Sample> {
-  var tides = List<Sample>(), heading: Text? = none
+  var tides = List<Sample>(), heading: Text? = none, rules = 0
   for line in lines {
     if line.starts_with("M") { heading = line.trim() }
+    if line.starts_with("--") { rules += 1 }
     if not line.starts_with("T") { continue }
 
     for word in line.words() {
@@ -80,6 +81,9 @@ fn read_column(lines: [Text], all: [Sample], before: [Sample]) -> List<Sample> {
       again = if before.any(s => s.month == tide.month) { " again" } else { "" }
       expect heading == "M{tide.month} top {top_of(all.filter(s => s.month == tide.month))}{again}"
       tides.push(tide)
+
+      // One rule parts each day from the one above it.
+      expect rules == tides.chunks_by(s => (s.month, s.day)).size - 1
     }
   }
 
