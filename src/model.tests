@@ -188,7 +188,7 @@ fn Model.day(self, day: [Sample], is_at_top: Bool, place: Str) -> List<Text> {
     lines += @lines_if(:between_months, ["={first.month()}", "="])
   }
 
-  if not is_at_top and not is_new_month { lines += @lines_if(:between_days, ["-{first.day()}"]) }
+  if not is_at_top and lines.is_empty() { lines += @lines_if(:between_days, ["-{first.day()}"]) }
   if is_at_top or is_new_month {
     again = if is_new_month { "" } else { " again" }
     lines += @lines_if(:month_heading, ["{first.year()} {@top_of(first)}{again}"])

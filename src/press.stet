@@ -227,7 +227,8 @@ pub fn Press.day(
 
   var lines = Block(@layout.column_width)
   if not opens_column {
-    lines.add_below(@band(if opens_month { :between_months } else { :between_days }, spot))
+    parts_months = opens_month and @layout.bands.has(:between_months)
+    lines.add_below(@band(if parts_months { :between_months } else { :between_days }, spot))
   }
 
   if opens_month or opens_column {
