@@ -353,3 +353,18 @@ test "`between days` goes before a month's first day too, unless there's a `betw
   expect shown(source + "\nbetween months\n|==", single_tides[2..]) == "30$\n--$\n31$\n==$\n1 $"
   expect shown(source + "\nbetween months", single_tides[2..]) == "30$\n--$\n31$\n1 $\n  $"
 }
+
+// Returns one tide for each of January's first days.
+fn daily_tides(count: Size) -> List<Text> {
+  List.filled_by(count, day => "01-{(day + 1).zero_pad(2)} 04:05 L -1")
+}
+
+test "a wrapped line that's too wide only for more days than fit isn't a mistake" {
+  // The footnote takes three lines, so the page has room for nine days and not for ten.
+  (line, last) = each(
+    (`> {page.count():1} tides on this page fall below chart datum`, "  chart datum       $"),
+    (`> Below chart datum on these days: {page.list(day, "/")}`, "  1/2/3/4/5/6/7/8/9 $"),
+  )
+  source = "width 20\nheight 12\ntide\n|\{day}\nfootnote \"*\" when low\n{line}"
+  expect shown(source, daily_tides(12)).lines().get(11) == last
+}
