@@ -368,3 +368,45 @@ test "a wrapped line that's too wide only for more days than fit isn't a mistake
   source = "width 20\nheight 12\ntide\n|\{day}\nfootnote \"*\" when low\n{line}"
   expect shown(source, daily_tides(12)).lines().get(11) == last
 }
+
+type PageHeight = Int where 1 <= it <= 20
+type WordCount = Int where 0 <= it <= 12
+
+table Opening    | source: Str {
+  page_heading   | "page heading"
+  page_footing   | "page footing"
+  column_heading | "column heading"
+  column_footing | "column footing"
+  footnote       | "footnote \"*\" when low"
+}
+
+// Each of these prints the count in brackets, and has more lines for more words.
+fn counting_lines(count: Str, words: WordCount) -> List<Text> {
+  filler = " word".repeat(words)
+  [
+    "> [{count}]{filler}",
+    "|[{count}]\n>{filler}",
+    "|[{count}]\nif \"{count}\" != \"\"\n>{filler}\nend",
+  ]
+}
+
+test "a field's width moves no day, and is a mistake only if a wider value would be printed" (
+  opening: Opening,
+  height: PageHeight,
+  words: WordCount,
+) {
+  group = if opening.source.starts_with("column") { "column" } else { "page" }
+  start = "width 12\nheight {height}\ntide\n|\{day}\n{opening.source}\n"
+  for at, free_line in counting_lines("\{{group}.count()}", words) {
+    narrow_line = counting_lines("\{{group}.count():1}", words)[at]
+    free = printed(start + free_line, daily_tides(20))
+    narrow = printed(start + narrow_line, daily_tides(20))
+
+    // The first page is the fullest.
+    if free.cut('[').1?.cut(']') is some((first_count, _)) and first_count.size > 1 {
+      expect narrow.ends_with("`{first_count}` is 2 wide, but its field has room for 1")
+    } else {
+      expect narrow == free
+    }
+  }
+}
