@@ -7,6 +7,7 @@ import ./number { Number }
 import ./paging { Place }
 import ./span { Span }
 import ./timetable { Timetable }
+import ./typeset { Format }
 
 const weekday_names: [Str; 7] = [
   "Monday", "Tuesday", "Wednesday", "Thursday", "Friday", "Saturday", "Sunday",
@@ -21,18 +22,28 @@ pub fn Spot.its_column(self) -> Place {
   @column else panic("the layout's check lets no column in here")
 }
 
+// Measuring runs the same code as printing, so that the two agree, but only the number of lines
+// counts. The page may only be a try, so what's too wide is measured as it stands. If the page is
+// kept, printing meets the same mistake and reports it.
+pub type Pass = measuring | printing
+
 // Each total's latest value is kept by its id. Without that, a tide band that looks at its whole
 // month or booklet would go through all of it again for each tide.
 pub type Evaluator {
   timetable: read Timetable,
   footnotes: [Footnote],
+  pub readonly pass: Pass,
   latest: Map<Int, KnownTotal> = Map(),
 }
 
 data KnownTotal { tides: Span, value: Value }
 
-pub fn Evaluator.new(timetable: Timetable, footnotes: [Footnote]) -> Evaluator {
-  Evaluator { timetable, footnotes }
+pub fn Evaluator.new(
+  timetable: Timetable,
+  footnotes: [Footnote],
+  pass: Pass = :printing,
+) -> Evaluator {
+  Evaluator { timetable, footnotes, pass }
 }
 
 // A test that's nothing doesn't hold.
@@ -53,14 +64,24 @@ pub fn Evaluator.value(edit self, formula: Formula, spot: Spot) -> Value {
       @value(when_false, spot)
     }
     :total(total) => @total(total, @tides_of(total.group, spot))
-    :formatted(operand, format) => :text(match @value(operand, spot) {
-      :number(number) => format.set_number(number)
-      :text(text) => format.set_text(text)
-      :nothing => format.set_nothing()
-      :truth(_) => panic("the formula's check lets no test be printed")
-    })
+    :formatted(operand, format) => {
+      value = @value(operand, spot)
+      formatted(value, format) catch problem {
+        if @pass == :printing { fail problem }
+        formatted(value, Format { ..format, width: none })
+      }
+    }
     :joined(parts) => :text(parts.map(part => @value(part, spot).plain_text()).join(""))
   }
+}
+
+fn formatted(value: Value, format: Format) -> Value {
+  :text(match value {
+    :number(number) => format.set_number(number)
+    :text(text) => format.set_text(text)
+    :nothing => format.set_nothing()
+    :truth(_) => panic("the formula's check lets no test be printed")
+  })
 }
 
 fn Evaluator.field(edit self, field: Field, spot: Spot) -> Value {

@@ -1,7 +1,7 @@
 // Runs a layout's bands over the tides, and gives the lines of a day, a column or a page.
 import ./band { Band, Footnote, Scope, Step }
 import ./block { Block }
-import ./evaluate { Evaluator, Spot }
+import ./evaluate { Evaluator, Pass, Spot }
 import ./formula { Formula }
 import ./layout { Layout }
 import ./mistake { Mistake, Problem }
@@ -11,15 +11,10 @@ import ./span { Span }
 import ./timetable { Timetable }
 import ./typeset { is_as_wide, is_line_of }
 
-// Measuring runs the same code as printing, so that the two agree, but only the number of lines
-// counts. It passes over a formula that fails, since the page may only be a try. If the page is
-// kept, printing meets the same failure and reports it.
-pub type Pass = measuring | printing
-
-pub type Press { layout: read Layout, timetable: read Timetable, evaluator: Evaluator, pass: Pass }
+pub type Press { layout: read Layout, timetable: read Timetable, evaluator: Evaluator }
 
 pub fn Press.new(layout: Layout, timetable: Timetable, pass: Pass) -> Press {
-  Press { layout, timetable, evaluator: Evaluator(timetable, layout.footnotes), pass }
+  Press { layout, timetable, evaluator: Evaluator(timetable, layout.footnotes, pass) }
 }
 
 // The lines that go above and below a page's columns, or a column's days.
@@ -293,7 +288,7 @@ fn Press.tide(edit self, spot: Spot) -> Block {
 }
 
 fn Press.is_missing(self, block: Block) -> Bool {
-  @pass == :printing and block.lines.all(line => line.is_blank())
+  @evaluator.pass == :printing and block.lines.all(line => line.is_blank())
 }
 
 fn Press.band(edit self, band: Band, spot: Spot) -> Block {
@@ -325,7 +320,7 @@ fn Press.run(edit self, steps: [Step], scope: Scope, spot: Spot, width: Size) ->
         fail @blame(problem, line, scope, spot)
       })
       :wrap(line, text) => lines.add_below(@wrap(text, spot, width) catch problem {
-        if @pass == :printing { fail @blame(problem, line, scope, spot) }
+        if @evaluator.pass == :printing { fail @blame(problem, line, scope, spot) }
         Block.blank(width, 1)
       })
       :choose(arms) => for arm in arms {
@@ -342,24 +337,26 @@ fn Press.run(edit self, steps: [Step], scope: Scope, spot: Spot, width: Size) ->
 
 fn Press.holds(edit self, condition: Formula, line: Int, scope: Scope, spot: Spot) -> Bool {
   @evaluator.holds(condition, spot) catch problem {
-    if @pass == :printing { fail @blame(problem, line, scope, spot) }
+    if @evaluator.pass == :printing { fail @blame(problem, line, scope, spot) }
     false
   }
 }
 
 fn Press.wrap(edit self, text: Formula, spot: Spot, width: Size) -> Block {
-  var lines = Block(width)
-  for line in typeset.set_paragraph(@evaluator.value(text, spot).plain_text(), width) {
-    lines.add_line(line)
+  words = @evaluator.value(text, spot).plain_text()
+  if @evaluator.pass == :measuring {
+    return Block.blank(width, typeset.rows_of(words, width).size)
   }
 
+  var lines = Block(width)
+  for line in typeset.set_paragraph(words, width) { lines.add_line(line) }
   lines
 }
 
 fn Press.set(edit self, template: Template, spot: Spot, width: Size) -> Text {
   claim if succeeds { is_as_wide(result.bytes, width) }
 
-  if @pass == :measuring { return typeset.blank(width) }
+  if @evaluator.pass == :measuring { return typeset.blank(width) }
   texts = template.texts.map(text => @evaluator.value(text, spot).plain_text())
   typeset.set_line(texts, template.fills, width)
 }

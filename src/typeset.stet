@@ -141,6 +141,10 @@ pub fn set_paragraph(text: Str, width: Size) -> List<Text> {
   }
 
   _ = width_of(text)
-  rows = wrapping.at_spaces(text, F64(width), word => F64(unicode.display_width(word)))
-  rows.map(row => set_line([row], [], width))
+  rows_of(text, width).map(row => set_line([row], [], width))
+}
+
+// A word that's too wide has a row to itself.
+pub fn rows_of(text: Str, width: Size) -> List<Text> {
+  wrapping.at_spaces(text, F64(width), word => F64(unicode.display_width(word)))
 }
