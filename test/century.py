@@ -51,3 +51,15 @@ for height in (40, 10_000):
         assert re.findall(r"\* (\d+) lowest", page) == ([str(marks)] if marks else [])
 
     assert seen == times
+
+
+def run(layout):
+    with open("layout.bands", "w") as file:
+        file.write(layout)
+    return subprocess.run(command, capture_output=True, text=True, timeout=60)
+
+
+# A total that can't be worked out mustn't be tried again for each tide.
+refused = run("width 9\nheight 40\ntide\n|x\nif height > booklet.sum(height * 100000000)\nend")
+assert (refused.returncode, refused.stdout) == (1, "")
+assert refused.stderr.endswith("a number is too large\n")
