@@ -59,7 +59,16 @@ def run(layout):
     return subprocess.run(command, capture_output=True, text=True, timeout=60)
 
 
-# A total that can't be worked out mustn't be tried again for each tide.
-refused = run("width 9\nheight 40\ntide\n|x\nif height > booklet.sum(height * 100000000)\nend")
-assert (refused.returncode, refused.stdout) == (1, "")
-assert refused.stderr.endswith("a number is too large\n")
+# A total that can't be worked out mustn't be tried again for each tide. These fail in each way
+# that a formula can, late in the century, and in each place that decides how tall a page is.
+for total, message in [
+    ("booklet.sum(height * 100000000)", "a number is too large"),
+    ("booklet.mean(height * 100000000)", "a number is too large"),
+    ("booklet.max(if year == 2099 then 999999999999 * 10)", "a number is too large"),
+    ('booklet.count("{if year == 2099 then 9223372036854.7:.0}" == "")', "a number is too large"),
+    ('booklet.count("{if year == 2099 then 10:1}" == "")', "its field has room for 1"),
+]:
+    for lines in (f"if height > {total}\nend", f"> {{{total}}}", f"footnote when height > {total}"):
+        refused = run(f"width 9\nheight 40\ntide\n|x\n{lines}")
+        assert (refused.returncode, refused.stdout) == (1, ""), lines
+        assert refused.stderr.endswith(f"{message}\n"), refused.stderr
