@@ -23,8 +23,9 @@ pub fn Spot.its_column(self) -> Place {
 }
 
 // Measuring runs the same code as printing, so that the two agree, but only the number of lines
-// counts. The page may only be a try, so what's too wide is measured as it stands. If the page is
-// kept, printing meets the same mistake and reports it.
+// counts. The page may only be a try, so no formula fails: what's too wide is measured as it
+// stands, and a number that's too large as nothing. If the page is kept, printing meets the same
+// mistake and reports it.
 pub type Pass = measuring | printing
 
 // Each total's latest value is kept by its id. Without that, a tide band that looks at its whole
@@ -68,10 +69,17 @@ pub fn Evaluator.value(edit self, formula: Formula, spot: Spot) -> Value {
       value = @value(operand, spot)
       formatted(value, format) catch problem {
         if @pass == :printing { fail problem }
-        formatted(value, Format { ..format, width: none })
+        @excusing(() => formatted(value, Format { ..format, width: none }))
       }
     }
     :joined(parts) => :text(parts.map(part => @value(part, spot).plain_text()).join(""))
+  }
+}
+
+fn Evaluator.excusing(self, work: fn() -> Value fails Problem) -> Value {
+  work() catch problem {
+    if @pass == :printing { fail problem }
+    :nothing
   }
 }
 
@@ -150,7 +158,7 @@ fn Evaluator.binary(
       a = @value(left, spot)
       b = @value(right, spot)
       if operator.family == :arithmetic {
-        calculate(operator, a, b)
+        @excusing(() => calculate(operator, a, b))
       } else {
         :truth(compare(operator, a, b))
       }
@@ -234,7 +242,7 @@ fn Evaluator.total(edit self, total: Total, tides: Span) -> Value {
     readings.push(Reading { height: @timetable.tides[tide].height, value })
   }
 
-  summary = summarize(total, readings)
+  summary = @excusing(() => summarize(total, readings))
   @latest[total.id] = KnownTotal { tides, value: summary }
   summary
 }

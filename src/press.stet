@@ -320,8 +320,7 @@ fn Press.run(edit self, steps: [Step], scope: Scope, spot: Spot, width: Size) ->
         fail @blame(problem, line, scope, spot)
       })
       :wrap(line, text) => lines.add_below(@wrap(text, spot, width) catch problem {
-        if @evaluator.pass == :printing { fail @blame(problem, line, scope, spot) }
-        Block.blank(width, 1)
+        fail @blame(problem, line, scope, spot)
       })
       :choose(arms) => for arm in arms {
         if @holds(arm.condition, arm.line, scope, spot) {
@@ -336,10 +335,7 @@ fn Press.run(edit self, steps: [Step], scope: Scope, spot: Spot, width: Size) ->
 }
 
 fn Press.holds(edit self, condition: Formula, line: Int, scope: Scope, spot: Spot) -> Bool {
-  @evaluator.holds(condition, spot) catch problem {
-    if @evaluator.pass == :printing { fail @blame(problem, line, scope, spot) }
-    false
-  }
+  @evaluator.holds(condition, spot) catch problem { fail @blame(problem, line, scope, spot) }
 }
 
 fn Press.wrap(edit self, text: Formula, spot: Spot, width: Size) -> Block {
