@@ -59,6 +59,10 @@ def run(layout):
     return subprocess.run(command, capture_output=True, text=True, timeout=60)
 
 
+# Here a day is twice as tall below another as it is at the top of a column.
+spaced = run("width 24\nheight 10000\nbetween days\n|\ntide across 4\n|{time}")
+assert spaced.stdout.split() == [time[11:] for time in times]
+
 # A total that can't be worked out mustn't be tried again for each tide. These fail in each way
 # that a formula can, late in the century, and in each place that decides how tall a page is.
 for total, message in [
