@@ -102,3 +102,31 @@ test "each page takes as many days as a search of every choice finds" (
 
   expect found == model(chosen, grid)
 }
+
+type Rows = Int where 1 <= it <= 4
+
+// `heading` is carried to the top of a column, and `gap` goes between two days.
+data Spacing { rows: Rows, heading: Few, gap: Few }
+
+// A day has a line at least. So a column that's tried with more than a day, a heading and a gap too
+// many is wasted work, and the waste would grow with the page.
+test "however tall the page, it's tried with only a few more days than fit" (
+  first: Spacing,
+  others: List<Spacing>,
+  columns: Columns,
+) {
+  pattern = [first] + others
+  days = List.filled_by(600, at => {
+    spacing = pattern[at % pattern.size]
+    Day { opening: spacing.heading + spacing.rows, following: spacing.gap + spacing.rows }
+  })
+
+  var page_tries = 0, column_tries = 0
+  pages = paginate(days, Grid { height: 200, columns }, frame => {
+    if frame is :of_page(_) { page_tries += 1 } else { column_tries += 1 }
+    0
+  })
+
+  expect page_tries <= pages.size * columns * 12
+  expect column_tries <= page_tries * columns * 12
+}
