@@ -201,8 +201,8 @@ fn page_reach(days: [Day], grid: Grid, start: Size) -> Size {
   end
 }
 
-// The same for a column. Each day counts at its smaller height, so that a later start never gives
-// an earlier end, which `page_reach` relies on.
+// The same for a column. Its first day counts at its smaller height, so that a later start never
+// gives an earlier end, which `page_reach` relies on.
 fn column_reach(days: [Day], start: Size, limit: Size, room: Int) -> Size {
   require start <= limit <= days.size
   claim start <= result <= limit
@@ -210,7 +210,8 @@ fn column_reach(days: [Day], start: Size, limit: Size, room: Int) -> Size {
 
   var used = 0
   for at in start..limit {
-    used += min(days[at].opening, days[at].following)
+    day = days[at]
+    used += if at == start { min(day.opening, day.following) } else { day.following }
     if used > room or (at > start and days[at].starts != :anywhere) { return at }
   }
 
