@@ -410,3 +410,15 @@ test "a field's width moves no day, and is a mistake only if a wider value would
     }
   }
 }
+
+test "a page's total can choose its values by comparing its tides with their month" {
+  source = `
+    width 12
+    height 7
+    page heading
+      |{page.list(if day.max(height) == month.max(height) then "{day}*" else "{day}")}
+    tide
+      |{time}
+    `
+  expect printed(source, three_days).lines().first() == "30, 31*, 1* "
+}
