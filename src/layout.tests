@@ -1,5 +1,5 @@
 import ./evaluate { Evaluator, Spot }
-import ./formula { Field }
+import ./formula { Field, Summary }
 import ./predictions
 import ./timetable { Timetable }
 
@@ -175,6 +175,33 @@ test "the same goes for the test that brings a footnote" {
 
   for test in own_tests.flat_map(test => disguises(test)) {
     expect refusal_of(["footnote when {test}"]) == "accepted"
+  }
+}
+
+// Returns each of a page's totals that takes a number, with `it` choosing that number.
+fn choosing_totals(number: Str) -> List<Text> {
+  subjects: List<Text> = [
+    "if it then {number}",
+    "if not it then 0 else {number}",
+    "1 + (if it then {number}) otherwise 0",
+    "day.max(if it then {number})",
+  ]
+  summaries = Summary.all.filter(summary => summary is not :count | :any | :every)
+  summaries.flat_map(summary => subjects.map(subject => "page.{summary.name}({subject})"))
+}
+
+test "a test may choose a page's own values just if a page may use it, and never a wider value" {
+  (test, is_allowed) =
+    each(own_tests.map(own => (own, true)) + wider_tests.map(wider => (wider, false)))
+  for number in ["height", "month.max(height)", "booklet.max(height) - height"] {
+    for total in choosing_totals(number) {
+      verdict = refusal_of(["let it = {test}", "page heading", "|\{{total}}"])
+      if is_allowed and number == "height" {
+        expect verdict == "accepted"
+      } else {
+        expect verdict.ends_with("so it can't be in `page heading`")
+      }
+    }
   }
 }
 
