@@ -167,6 +167,11 @@ fn branch(take node: Node, yields: Type, parts: [Formula]) -> Formula {
     _ = needs.get_or_insert(:wider_test, name)
   }
 
+  // A test of a tide or a day hands on no wider value, only whether that tide or day passed.
+  if yields == :truth and (needs.has(:tide) or needs.has(:day)) {
+    needs.retain((need, _) => need != :elsewhere)
+  }
+
   Formula { node: Frozen.of(node), yields, needs, topic, depth }
 }
 
