@@ -145,6 +145,10 @@ test "each total" {
   expect outcome(`booklet.list(month, " and ")`) == "January and February"
 }
 
+test "a count of all the tides can have a `where`" {
+  expect outcome("booklet.count(where low)") == "2"
+}
+
 test "the earliest of two equal tides is the highest or the lowest" {
   expect outcome("month.highest(time)") == "16:45"
   expect outcome("month.lowest(time where height == 4.5)") == "16:45"
