@@ -1,3 +1,4 @@
+import ./formula { Summary }
 import ./parser { Parser }
 import ./predictions
 
@@ -147,6 +148,20 @@ test "each total" {
 
 test "a count of all the tides can have a `where`" {
   expect outcome("booklet.count(where low)") == "2"
+}
+
+test "any total's `where` can keep just one day of the booklet" {
+  summary = each(Summary.all)
+  subjects: List<Text> = match summary {
+    :count => ["", "high"]
+    :any | :every => ["high"]
+    else => ["height"]
+  }
+
+  for subject in subjects {
+    expect outcome("booklet.{summary.name}({subject} where day == 30)")
+      == outcome("day.{summary.name}({subject})")
+  }
 }
 
 test "the earliest of two equal tides is the highest or the lowest" {
