@@ -172,6 +172,11 @@ fn Parser.extra(edit self) -> Formula {
   formula.of_extra(column, name)
 }
 
+fn Parser.is_past_subject(self) -> Bool {
+  var ahead = copy @input
+  ahead.eat_token(")") or ahead.eat_keyword("where", name_bytes)
+}
+
 // Reads what follows the dot, as in `list(day where height < 0, " and ")`.
 fn Parser.total(edit self, group: Group) -> Formula {
   name = @input.eat_while(name_bytes)
@@ -181,7 +186,7 @@ fn Parser.total(edit self, group: Group) -> Formula {
   }
 
   @demand("(")
-  counts_all = summary == :count and @input.skip_to_token() is some(')')
+  counts_all = summary == :count and @is_past_subject()
   subject = if counts_all { formula.always() } else { @operation(1) }
   filter = if @eat("where") { @operation(1) } else { formula.always() }
   separator: Text = if summary == :list and @eat(",") { @literal() } else { ", " }
