@@ -25,6 +25,9 @@ pub fn typeset(layout: Layout, timetable: Timetable) -> Booklet {
     every page in result.pages { has_size(page, layout) }
   }
 
+  // The pages are numbered from 1, in the order that they're printed.
+  claim before Press.page(_, number, _) { number == Press.page.calls.size + 1 }
+
   planned = plan(layout, timetable)
   var printer = Press(layout, timetable, :printing), text = ""
   spec var pages: [Block] = []

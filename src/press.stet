@@ -152,6 +152,9 @@ fn Press.columns(edit self, page: Place, columns: [Column], room: Size) -> Block
   claim if succeeds { result.tides == @timetable.tides_on(days_in(columns)) }
   claim if succeeds { result.width == @layout.width and result.lines.size == room }
 
+  // The columns are numbered from 1, from left to right.
+  claim before Press.column(_, _, number, _, _) { number == Press.column.calls.size + 1 }
+
   layout = @layout
   gutter = Block.repeating(layout.gutter, layout.gutter_width, room)
   var lines = Block.blank(0, room)
