@@ -10,6 +10,15 @@
   tide of the month" describes a tide on the page, but depends on the rest, so such comparisons are
   allowed. A test of the month or the booklet alone is refused. An editor can still word a
   comparison so that it tells of other pages, and only banning them all would stop that.
+- **Should an earlier page be left short to make a tall day fit?** Pages are filled in turn. So a
+  day is refused if it's too tall for the page that it would open, even where the next page has a
+  shorter heading or footing. The alternative is to go back and end the earlier pages sooner.
+- **Must the `tide` band show which tide it is?** It only has to print something. So
+  `|{if high then time}{fill "."}` gives a row of dots for each low water, and isn't refused. The
+  alternative is to insist on the tide's time.
+- **Should an empty cell in an extra column be nothing?** It's a text with no characters, so
+  `page.list(tide.moon)` can print ", full" unless it has `where tide.moon != ""`. As nothing, it
+  would be left out of totals, but `tide.moon == ""` would never hold.
 
 ## Rules that must always hold
 1. Every tide that I supplied is printed exactly once, however many fall on its day.
@@ -36,6 +45,10 @@
   takes two. A line is refused if its width would change because the parts of an emoji meet, or are
   parted, at the edge of a fill, a margin, a tide or a column.
 - A tab, a line break or another control character is refused wherever it would be printed.
+- A wrapped line has one space between its words, whatever the layout or a field put there. A word
+  that's wider than the line is refused.
+- A column of the predictions that has no name is ignored. A layout can read only those whose names
+  are ASCII letters, digits and underscores.
 - Footnotes, and a tide's marks, come in the layout's order. No two footnotes may have the same mark.
 - The names of months and weekdays are in English.
 - A layout's formulas and `if` lines can be nested at most 500 deep.
