@@ -1,43 +1,46 @@
 # Notes
 
 ## Open questions
-- **What should happen to a day that's taller than a column?** The spec wants every tide printed,
-  however many fall on its day, and no day split. Both can't hold for such a day, so the whole
-  booklet is refused, with the date, and the editor makes the page taller or the bands shorter.
-- **Is a repeated row one tide or a mistake?** Two rows for the same moment are refused, with both
-  line numbers, even if they agree. Nothing is merged or dropped.
-- **May a page's heading or footnotes compare its tides with those of other pages?** "The highest
-  tide of the month" describes a tide on the page, but depends on the rest, so such comparisons are
-  allowed. A test of the month or the booklet alone is refused. An editor can still word a
-  comparison so that it tells of other pages, and only banning them all would stop that.
-- **Should an earlier page be left short to make a tall day fit?** Pages are filled in turn. So a
-  day is refused if it's too tall for the page that it would open, even where the next page has a
-  shorter heading or footing. The alternative is to go back and end the earlier pages sooner.
-- **Must the `tide` band show which tide it is?** It only has to print something. So
-  `|{if high then time}{fill "."}` gives a row of dots for each low water, and isn't refused. The
-  alternative is to insist on the tide's time.
-- **Should an empty cell in an extra column be nothing?** It's a text with no characters, so
-  `page.list(tide.moon)` can print ", full" unless it has `where tide.moon != ""`. As nothing, it
-  would be left out of totals, but `tide.moon == ""` would never hold.
+There are none.
 
 ## Rules that must always hold
-1. Every tide that I supplied is printed exactly once, however many fall on its day.
+1. Every tide that I supplied, and whose new date is within my dates, is printed exactly once, under
+   that date, however many fall on its day. No other tide is printed.
 2. Tides are printed in time order, whatever order I supplied them in.
 3. A day is never split between columns or pages.
 4. A page's heading and footnotes describe only the tides on that page, and every mark on a page has
    its footnote there.
-5. A total covers its whole group, even the part that's printed later or on another page.
+5. A total covers its whole group, even the part that's printed later or on another page. A tide
+   outside my dates is in no group.
 6. Every page has exactly the width and height that I asked for, and nothing is cut off to fit.
 7. If anything is wrong, I'm told where, and get no pages at all.
+8. A printed tide's moment is exactly its supplied moment plus its kind's time difference, whatever
+   the zone.
+9. Without `--harbor`, `--from` and `--to`, every tide is printed as I supplied it.
 
 ## Other rules
 - Each page takes as many days as fit beside the heading and footnotes that those days bring, and
   fills its columns from left to right. The last page's columns aren't balanced.
+- A day that's too tall for a column of the page that it would open refuses the whole booklet, with
+  its date. No earlier page is left short to make it fit.
+- The `tide` band only has to print something, which needn't show which tide it is.
 - A month's heading stays in the column of its first day, and its footing in that of its last.
 - A date with no tides isn't printed, and a gap in the predictions isn't reported. Highs and lows
   needn't alternate. A file with no tides at all is refused.
-- If UTC offsets put a tide after one that has a later date, the predictions are refused, since a day
-  would have to be split. So is a time that has seconds.
+- Two tides at one moment, as supplied or as moved, are refused with both line numbers, even if their
+  rows agree. Nothing is merged or dropped.
+- If a tide follows one whose new date is later, the predictions are refused, since a day would have
+  to be split. UTC offsets can do that, and so can a zone whose clocks go back over midnight.
+- A time that has seconds is refused, whether it's supplied so or a zone's old local mean time gives
+  it them.
+- Every row is checked, moved and corrected, even if it's outside `--from` and `--to`. So a spare day
+  can refuse the predictions, though never the layout.
+- Only a tide's new date has to be in the years 0000 to 9999, and not its date in UTC.
+- A harbor's ratios and additions are written as heights are. A height is too large if it's so either
+  after the ratio or after the addition.
+- A harbor's settings are in lower case, and a zone's name has IANA's own capitals.
+- A `let` named `clock` or `offset` hides the tide's value only from the lines below it, so
+  `let offset = offset * 60` works.
 - Numbers are exact to 6 decimals. Products, quotients, means and printed numbers are rounded to the
   nearest, with halves away from zero. A number beyond about 9 trillion is refused.
 - Every line is padded with spaces to the page's width. Width that the columns can't share equally
