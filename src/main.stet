@@ -2,23 +2,30 @@
 import cli
 import io
 import system
+import time
 import ./booklet
 import ./layout
 import ./mistake { Mistake }
 import ./predictions
-import ./timetable { Timetable }
+import ./timetable { Dates, Timetable }
 
 // Sets tide predictions into fixed-width pages, and prints them.
 data Options {
   layout: cli.File,               // the page's size and its bands
   predictions: cli.File,          // a CSV file with date, time, kind and height columns
   assignments: List<Assignment>,  // give the layout a text, such as the harbor's name
-}
+  from: time.Date?,               // leave out the tides before this date
+  to: time.Date?,                 // leave out the tides after this date
+} where not (from is some(first) and to is some(last) and first > last), "--from is after --to"
 
 type Assignment = Text where it.contains("="), "should be NAME=TEXT"
 
 Options is cli.Cli {
-  layout as "LAYOUT", predictions as "PREDICTIONS", assignments as "--set NAME=TEXT"
+  layout as "LAYOUT",
+  predictions as "PREDICTIONS",
+  assignments as "--set NAME=TEXT",
+  from as "--from DATE",
+  to as "--to DATE"
 }
 
 // Each case holds the message for the user.
@@ -45,13 +52,14 @@ fn run(options: Options) {
   claim before io.with_stdout(_) { booklet.typeset returned _ }
   claim never uses Stdout except [io.with_stdout]
 
-  // What's printed is the booklet of the tides that were read.
-  claim before Timetable.new(tides) {
+  // What's printed is the booklet of the tides that were read, for the dates that were asked for.
+  claim before Timetable.new(_, asked) { asked.from == options.from and asked.to == options.to }
+  claim before Timetable.new(tides, _) {
     any predictions.read(_) returned supplied { identical(tides, supplied.tides) }
   }
 
   claim before booklet.typeset(_, tides) {
-    any Timetable.new(_) returned sorted { identical(tides, sorted) }
+    any Timetable.new(_, _) returned sorted { identical(tides, sorted) }
   }
 
   claim if succeeds {
@@ -61,7 +69,8 @@ fn run(options: Options) {
   layout_text = read_file(options.layout)
   predictions_text = read_file(options.predictions)
   supplied = blaming(options.predictions, () => predictions.read(predictions_text))
-  timetable = blaming(options.predictions, () => Timetable(supplied.tides))
+  dates = Dates { from: options.from, to: options.to }
+  timetable = blaming(options.predictions, () => Timetable(supplied.tides, dates))
   given = layout.Given {
     texts: options.assignments.map(split),
     extra_columns: supplied.extra_columns,

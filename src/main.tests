@@ -151,3 +151,51 @@ test "the README's first booklet" with scenarios {
     ]
   })
 }
+
+const trimmed_layout = `
+  width 22
+  height 3
+  month heading
+    |{month.count()} of {booklet.count()}, max {month.max(height)}{if continued then " again"}
+  tide
+    |{date} {height:3}{marks}
+  column footing
+    |{if continues then "more"}
+  footnote "*" when height < month.max(height)
+    |Not the highest
+  `
+
+test "tides outside --from and --to count for nothing" with scenarios {
+  with_tool(() => {
+    write_file("trimmed.bands", trimmed_layout)
+    write_file(
+      "three.csv",
+      """
+        date,time,kind,height
+        2027-01-14,23:59,high,99999
+        2027-01-15,00:00,high,4
+        2027-01-16,00:00,high,99999
+        """,
+    )
+    expect run_command("trimmed.bands three.csv --from 2027-01-15 --to 2027-01-15").stdout.lines()
+      == ["1 of 1, max 4         ", "2027-01-15   4        ", "                      "]
+  })
+}
+
+test "dates with no tides exit with 1, and wrong dates with 2" with scenarios {
+  with_tool(() => {
+    expect run_command("plain.bands tides.csv --from 2027-02-01") == refused(
+      "tides.csv: there are no tides on the dates that were asked for. The tides run from 2027-01-31 to 2027-01-31"
+    )
+
+    for (dates, complaint) in [
+      ("--from 2027-02-29", "--from"),
+      ("--to 2027-1-31", "--to"),
+      ("--to 2027-01-31T00:00", "--to"),
+      ("--from 2027-02-01 --to 2027-01-31", "--from is after --to"),
+    ] {
+      result = run_command("plain.bands tides.csv {dates}")
+      expect result.exit_code == 2 and result.stdout == "" and result.stderr.contains(complaint)
+    }
+  })
+}

@@ -1,11 +1,12 @@
 // Compares generated booklets with a slow, plain typesetter, character for character. Each band is
 // switched on or off, and the tides cross months and years, with or without UTC offsets. The model
 // is written from README.md and NOTES.md, and uses none of the program's helpers.
+import time
 import ./booklet
 import ./layout
 import ./mistake { Mistake }
 import ./predictions
-import ./timetable { Timetable }
+import ./timetable { Dates, Timetable }
 
 // December and March each come in two years.
 const dates: [(Int, Int, Int); 10] = [
@@ -295,31 +296,47 @@ fn Model.booklet(self) -> Text {
   pages.join("\u{c}")
 }
 
-fn printed(samples: [Sample], has_offsets: Bool, design: Design) -> Text {
+// The positions in `dates` of the first and the last day to print.
+data Trim { from: Digit? = none, to: Digit? = none }
+
+fn Trim.keeps(self, tide: Sample) -> Bool { (@from else 0) <= tide.date <= (@to else 9) }
+
+fn date_at(position: Digit?) -> time.Date? {
+  (year, month, day) = dates[try position]
+  time.Date.of(year, month, day)
+}
+
+fn printed(samples: [Sample], has_offsets: Bool, design: Design, trim: Trim) -> Text {
   rows = samples.map(s => {
-    time = s.clock() + if has_offsets { s.zone.suffix } else { "" }
-    "{s.iso_date()},{time},{if s.is_low { "L" } else { "H" }},{s.level},{s.id()}\n"
+    clock = s.clock() + if has_offsets { s.zone.suffix } else { "" }
+    "{s.iso_date()},{clock},{if s.is_low { "L" } else { "H" }},{s.level},{s.id()}\n"
   })
 
   {
     supplied = predictions.read("date,time,kind,height,id\n{rows.join("")}")
     given = layout.Given { extra_columns: supplied.extra_columns }
-    booklet.typeset(layout.read(design.source(), given), Timetable(supplied.tides)).text
+    asked = Dates { from: date_at(trim.from), to: date_at(trim.to) }
+    booklet.typeset(layout.read(design.source(), given), Timetable(supplied.tides, asked)).text
   } catch Mistake(mistake) {
     // Of a day that's too tall, this keeps just the date.
     "refused {mistake.message.cut_text(" takes ").0}"
   }
 }
 
-fn compare(generated: [Sample], has_offsets: Bool, design: Design) {
+fn compare(generated: [Sample], has_offsets: Bool, design: Design, trim: Trim = Trim {}) {
   var samples = List<Sample>()
   for sample in generated {
     if samples.any(s => s.id() == sample.id()) { continue }
     samples.push(Sample { ..sample, zone: if has_offsets { sample.zone } else { :utc } })
   }
 
-  model = Model { design, all: samples.sorted_by(s => s.id()) }
-  expect printed(samples, has_offsets, design) == model.booklet()
+  model = Model { design, all: samples.filter(s => trim.keeps(s)).sorted_by(s => s.id()) }
+  output = printed(samples, has_offsets, design, trim)
+  if model.all.is_empty() {
+    expect output.starts_with("refused there are no tides on the dates")
+  } else {
+    expect output == model.booklet()
+  }
 }
 
 test "any booklet is the one that the model makes" (
@@ -329,6 +346,16 @@ test "any booklet is the one that the model makes" (
   design: Design,
 ) {
   compare([first] + others, has_offsets, design)
+}
+
+test "a booklet for some dates is the one that the model makes of just their tides" (
+  first: Sample,
+  others: List<Sample>,
+  has_offsets: Bool,
+  design: Design,
+  trim: Trim,
+) {
+  compare([first] + others, has_offsets, design, trim)
 }
 
 // Generated lists are mostly short, so this makes sure of full columns and several pages.

@@ -1,7 +1,19 @@
 // Puts tides in time order, and groups them into days and months.
+import time
 import ./mistake { Mistake }
 import ./predictions { Tide }
 import ./span { Span, tiles }
+
+// The dates that a booklet covers. Both ends are included, and either may be left open.
+pub data Dates { from: time.Date? = none, to: time.Date? = none }
+
+fn Dates.has(self, date: time.Date) -> Bool {
+  (@from else date) <= date and date <= (@to else date)
+}
+
+spec fn is_outside(date: time.Date, dates: Dates) -> Bool {
+  (dates.from is some(first) and date < first) or (dates.to is some(last) and date > last)
+}
 
 // The days and the months are spans of `tides`.
 pub type Timetable {
@@ -33,15 +45,27 @@ spec fn is_whole_month(month: Span, tides: [Tide]) -> Bool {
   }
 }
 
-pub fn Timetable.new(supplied: [Tide]) -> Timetable {
-  // No tide is lost, repeated or made up.
-  claim if succeeds { is_permutation(result.tides, supplied) }
+// The order of all the tides is checked, even of those that are then left out for their dates.
+pub fn Timetable.new(supplied: [Tide], dates: Dates = Dates {}) -> Timetable {
+  // No tide within the dates is lost or repeated, and there are no others.
+  claim if succeeds {
+    is_permutation(result.tides, supplied.filter(tide => not is_outside(tide.date, dates)))
+  }
 
   if supplied.is_empty() { fail Mistake { line: none, message: "there are no tides" } }
 
   var tides = copy supplied
   tides.sort_by_int(tide => tide.instant())
   check_order(tides)
+
+  extent = "{tides[0].date} to {tides[tides.size - 1].date}"
+  tides.retain(tide => dates.has(tide.date))
+  if tides.is_empty() {
+    fail Mistake {
+      line: none,
+      message: "there are no tides on the dates that were asked for. The tides run from {extent}",
+    }
+  }
 
   days = span.runs(tides.map(day_key))
   months = span.runs(tides.map(month_key))

@@ -1,6 +1,6 @@
-fn timetable_of(times: [Str]) -> Timetable {
+fn timetable_of(times: [Str], dates: Dates = Dates {}) -> Timetable {
   rows = times.map(time => "{time.replace(" ", ",")},H,1\n")
-  Timetable(predictions.read("date,time,kind,height\n{rows.join("")}").tides)
+  Timetable(predictions.read("date,time,kind,height\n{rows.join("")}").tides, dates)
 }
 
 fn sizes(spans: [Span]) -> List<Int> { spans.map(span => span.end - span.start) }
@@ -47,4 +47,41 @@ test "offsets that would split a day are refused" {
 
 test "an empty list is refused" {
   expect timetable_of([]) fails Mistake { line: none, message: "there are no tides" }
+}
+
+// An empty text leaves that end open.
+fn between(from: Str, to: Str) -> Dates {
+  Dates { from: time.Date.parse(from), to: time.Date.parse(to) }
+}
+
+const new_year: [Str; 4] = [
+  "2027-12-30 23:59", "2027-12-31 00:00", "2028-01-01 23:59", "2028-01-02 00:00",
+]
+
+fn lines_between(from: Str, to: Str) -> List<Int> {
+  timetable_of(new_year, between(from, to)).tides.map(tide => tide.line)
+}
+
+test "the dates include both their ends, and either may be open" {
+  expect lines_between("2027-12-31", "2028-01-01") == [3, 4]
+  expect lines_between("2027-12-31", "2027-12-31") == [3]
+  expect lines_between("2027-12-31", "") == [3, 4, 5]
+  expect lines_between("", "2028-01-01") == [2, 3, 4]
+  expect lines_between("0000-01-01", "9999-12-31") == [2, 3, 4, 5]
+}
+
+test "dates that have no tides are refused" {
+  expect timetable_of(
+    new_year,
+    each(between("2028-01-03", ""), between("", "2027-12-29")),
+  ) fails Mistake {
+    line: none,
+    message: "there are no tides on the dates that were asked for. The tides run from 2027-12-30 to 2028-01-02",
+  }
+}
+
+test "the order of tides outside the dates is still checked" {
+  clash = each("2027-01-01 23:10Z", "2027-01-01 23:50Z")
+  times = ["2027-01-02 00:10+01:00", clash, "2027-06-01 12:00Z"]
+  expect timetable_of(times, between("2027-06-01", "")) fails Mistake { line: some(3), .. }
 }
