@@ -4,7 +4,7 @@ import time
 import ./mistake { Mistake }
 import ./number { Number }
 
-const minutes_per_day = 24 * 60
+pub const minutes_per_day = 24 * 60
 const required_columns: [Str; 4] = ["date", "time", "kind", "height"]
 
 pub type Kind = high | low
