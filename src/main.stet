@@ -4,6 +4,8 @@ import io
 import system
 import time
 import ./booklet
+import ./harbor { Harbor }
+import ./harbor_file
 import ./layout
 import ./mistake { Mistake }
 import ./predictions
@@ -14,6 +16,7 @@ data Options {
   layout: cli.File,               // the page's size and its bands
   predictions: cli.File,          // a CSV file with date, time, kind and height columns
   assignments: List<Assignment>,  // give the layout a text, such as the harbor's name
+  harbor: cli.File?,              // how a harbor's times and heights differ from the predictions'
   from: time.Date?,               // leave out the tides before this date
   to: time.Date?,                 // leave out the tides after this date
 } where not (from is some(first) and to is some(last) and first > last), "--from is after --to"
@@ -24,6 +27,7 @@ Options is cli.Cli {
   layout as "LAYOUT",
   predictions as "PREDICTIONS",
   assignments as "--set NAME=TEXT",
+  harbor as "--harbor FILE",
   from as "--from DATE",
   to as "--to DATE"
 }
@@ -37,6 +41,11 @@ fn read_file(file: cli.File) -> Text {
 
 fn blaming<T>(file: cli.File, work: fn() -> T fails Mistake) -> T {
   work() catch mistake { fail Failure.refused(mistake.in_file(file.text())) }
+}
+
+fn read_harbor(file: cli.File) -> Harbor {
+  text = read_file(file)
+  blaming(file, () => harbor_file.read(text))
 }
 
 fn split(assignment: Assignment) -> (Text, Text) {
@@ -55,7 +64,16 @@ fn run(options: Options) {
   // What's printed is the booklet of the tides that were read, for the dates that were asked for.
   claim before Timetable.new(_, asked) { asked.from == options.from and asked.to == options.to }
   claim before Timetable.new(tides, _) {
-    any predictions.read(_) returned supplied { identical(tides, supplied.tides) }
+    if options.harbor is none {
+      any predictions.read(_) returned supplied { identical(tides, supplied.tides) }
+    } else {
+      any Harbor.tides(_, _) returned moved { identical(tides, moved) }
+    }
+  }
+
+  claim before Harbor.tides(harbor, port) {
+    any harbor_file.read(_) returned described { identical(harbor, described) }
+      and any predictions.read(_) returned supplied { identical(port, supplied.tides) }
   }
 
   claim before booklet.typeset(_, tides) {
@@ -68,9 +86,14 @@ fn run(options: Options) {
 
   layout_text = read_file(options.layout)
   predictions_text = read_file(options.predictions)
+  harbor = options.harbor.map(file => read_harbor(file))
   supplied = blaming(options.predictions, () => predictions.read(predictions_text))
   dates = Dates { from: options.from, to: options.to }
-  timetable = blaming(options.predictions, () => Timetable(supplied.tides, dates))
+  timetable = blaming(options.predictions, () => match harbor {
+    some(nearby) => Timetable(nearby.tides(supplied.tides), dates)
+    none => Timetable(supplied.tides, dates)
+  })
+
   given = layout.Given {
     texts: options.assignments.map(split),
     extra_columns: supplied.extra_columns,

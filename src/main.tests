@@ -199,3 +199,73 @@ test "dates with no tides exit with 1, and wrong dates with 2" with scenarios {
     }
   })
 }
+
+// Runs l.bands over t.csv, for quay.harbor.
+fn run_quay(bands: Str, tides: Str, harbor: Str, options: Str = "") -> CommandResult {
+  write_file("l.bands", bands)
+  write_file("t.csv", tides)
+  write_file("quay.harbor", harbor)
+  run_command("l.bands t.csv --harbor quay.harbor {options}")
+}
+
+fn page_of(lines: [Str]) -> CommandResult { CommandResult { stdout: "{lines.join("\n")}\n" } }
+
+test "order, dates and footnotes go by the harbor's times and heights" with scenarios {
+  bands = `
+    width 44
+    height 6
+    tide
+      |{date} {time} {kind:4} {height:9}{marks:1} {tide.moon}
+    footnote "*" when height < 0
+      |Dries on {page.list(date where height < 0)}
+    `
+  tides = """
+    date,time,kind,height,moon
+    2027-12-31,23:40,high,4.2,full
+    2028-01-01,00:10,low,0.1,
+    2028-01-01,06:00,high,1.00001,
+    2028-01-01,12:15,low,-0.000001,
+    """
+  harbor = """
+    high time +00:35
+    high ratio 0.85
+    high add +0.2
+    low time -00:20
+    low ratio 0.5
+    low add -0.1
+    """
+  with_tool(() => {
+    expect run_quay(bands, tides, harbor) == page_of([
+      "2027-12-31 23:50 low      -0.05*            ",
+      "2028-01-01 00:15 high      3.77  full       ",
+      "2028-01-01 06:35 high  1.050009             ",
+      "2028-01-01 11:55 low  -0.100001*            ",
+      "                                            ",
+      "* Dries on 2027-12-31, 2028-01-01           ",
+    ])
+  })
+}
+
+const dated_layout = "width 20\nheight 4\ntide\n|\{date} \{time}\n"
+
+test "tides that are moved to one moment are refused, even outside the dates" with scenarios {
+  tides = """
+    date,time,kind,height
+    2027-06-01,04:05,high,4.2
+    2027-06-01,05:00,low,3.9
+    2027-06-02,05:10,high,4.3
+    """
+  with_tool(() => {
+    expect run_quay(dated_layout, tides, "high time +00:35\nlow time -00:20\n", "--from 2027-06-02")
+      == refused("t.csv:3: line 2 has a tide at the same time, once the harbor's times are added")
+  })
+}
+
+test "a wrong harbor exits with 1, and one that can't be read with 2" with scenarios {
+  with_tool(() => {
+    expect run_quay(dated_layout, sample_tides, "low add 1\n\nlow add 1")
+      == refused("quay.harbor:3: `low add` is given twice")
+    expect run_command("plain.bands tides.csv --harbor x")
+      == CommandResult { exit_code: 2, stderr: "tidebands: \"x\": no such file or folder\n" }
+  })
+}

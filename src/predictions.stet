@@ -14,7 +14,7 @@ pub type OffsetMinutes = Int where -minutes_per_day < it < minutes_per_day
 pub data Tide {
   date: time.Date,
   minute: MinuteOfDay,     // by the harbor's clocks
-  offset: OffsetMinutes?,  // how far those clocks are ahead of UTC, if the row says
+  offset: OffsetMinutes?,  // how far those clocks are ahead of UTC, if that's known
   kind: Kind,
   height: Number,
   extras: List<Text>,  // a cell for each of the extra columns
@@ -106,12 +106,20 @@ fn parse_time(text: [u8]) -> (MinuteOfDay, OffsetMinutes?)? {
   minute = try parse_clock(try text.slice(0, 5))
   suffix = text[5..]
   if suffix.is_empty() { return (minute, none) }
-  if suffix == "Z".bytes { return (minute, 0) }
+  (minute, try parse_offset(suffix))
+}
 
-  distance = try parse_clock(suffix[1..])
-  match suffix[0] {
-    '+' => (minute, distance)
-    '-' => (minute, -distance)
+pub fn parse_offset(text: [u8]) -> OffsetMinutes? {
+  if text == "Z".bytes { 0 } else { parse_signed_clock(text) }
+}
+
+// Reads +HH:MM or -HH:MM.
+pub fn parse_signed_clock(text: [u8]) -> OffsetMinutes? {
+  sign = try text.first()
+  distance = try parse_clock(text[1..])
+  match sign {
+    '+' => distance
+    '-' => -distance
     else => none
   }
 }
