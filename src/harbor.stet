@@ -1,5 +1,6 @@
 // Turns a standard port's predictions into a nearby harbor's own tides.
 import time
+import zone { Zone }
 import ./mistake { Mistake }
 import ./number { Number }
 import ./predictions { OffsetMinutes, Tide, minutes_per_day }
@@ -10,6 +11,7 @@ pub type Ratio = Number where it > 0
 pub data Difference { minutes: OffsetMinutes = 0, ratio: Ratio = 1, add: Number = 0 }
 
 pub data Harbor {
+  zone: Zone? = none,
   supplied: OffsetMinutes? = none,  // the UTC offset of rows that have none
   high: Difference = Difference {},
   low: Difference = Difference {},
@@ -17,6 +19,14 @@ pub data Harbor {
 
 // Returns the harbor's tide for each of the port's, in the same order.
 pub fn Harbor.tides(self, port: [Tide]) -> List<Tide> {
+  if @zone is not none and @supplied is none and port.any(tide => tide.offset is none) {
+    fail Mistake {
+      line: none,
+      message: "the harbor has a `zone`, but these times have no UTC offset. Give one in the "
+        + "harbor's file, as in `supplied Z`",
+    }
+  }
+
   check_moments(port, "has a tide at the same time")
   tides = port.map(tide => @tide(tide))
   check_moments(tides, "has a tide at the same time, once the harbor's times are added")
@@ -36,8 +46,16 @@ fn check_moments(tides: [Tide], complaint: Str) {
 
 fn Harbor.tide(self, port: Tide) -> Tide {
   difference = if port.kind == :high { @high } else { @low }
-  offset = port.offset else @supplied
+  var offset = port.offset else @supplied
   instant = Tide { ..port, offset }.instant() + difference.minutes
+  if @zone is some(clocks) {
+    seconds = clocks.offset_at(Moment.from_seconds(instant * 60)).seconds
+    if seconds % 60 != 0 {
+      fail refusal(port, "a time with seconds, by its zone's clocks")
+    }
+
+    offset = OffsetMinutes.of(seconds / 60) else panic("no zone is a whole day from UTC")
+  }
 
   on_clock = instant + (offset else 0)
   day = time.DayNumber.of(on_clock.floor_div(minutes_per_day))

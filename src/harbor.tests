@@ -1,3 +1,4 @@
+import tzdata
 import ./predictions
 
 // Each row is written as in "2027-01-30 04:05 H 4.2". A tide is shown in much the same way, with
@@ -77,4 +78,63 @@ test "a height that grows too large is refused" {
   )
   expect shown(Harbor { high }, ["2027-01-01 04:00 L {height}", "2027-01-01 10:00 H {height}"])
     == "in:3: at the harbor, this tide would have too large a height"
+}
+
+fn Harbor.in_zone(self, name: Str) -> Harbor {
+  Harbor { ..self, zone: tzdata.load(name) else panic("that's a zone") }
+}
+
+test "the clocks change at their exact minute" {
+  london = Harbor {}.in_zone("Europe/London")
+  expect shown(london, ["2027-03-28 00:59Z H 4", "2027-03-28 01:00Z L 1"])
+    == "2027-03-28 00:59 (0) 4; 2027-03-28 02:00 (60) 1"
+  expect shown(london, ["2027-10-31 00:59Z H 4", "2027-10-31 01:00Z L 1"])
+    == "2027-10-31 01:59 (60) 4; 2027-10-31 01:00 (0) 1"
+}
+
+test "a tide is moved by elapsed time, and then meets the zone's clocks" {
+  london = moving(35, -20).in_zone("Europe/London")
+  expect shown(london, ["2027-03-28 00:40Z H 4", "2027-03-28 02:10+01:00 L 1"])
+    == "2027-03-28 02:15 (60) 4; 2027-03-28 00:50 (0) 1"
+}
+
+test "a zone needs the predictions' offset, from their rows or from `supplied`" {
+  london = Harbor {}.in_zone("Europe/London")
+  expect shown(london, ["2027-06-01 20:05 H 4"]).contains("`supplied Z`")
+  expect shown(Harbor { ..london, supplied: -300 }, ["2027-06-01 20:05 H 4"])
+    == "2027-06-02 02:05 (60) 4"
+  expect shown(Harbor { ..london, supplied: -300 }, ["2027-06-01 20:05Z H 4"])
+    == "2027-06-01 21:05 (60) 4"
+}
+
+test "a tide that a zone would give seconds is refused" {
+  // Liberia was 44 minutes and 30 seconds behind UTC until 7 January 1972.
+  monrovia = Harbor {}.in_zone("Africa/Monrovia")
+  expect shown(monrovia, ["1972-01-07 00:45Z H 4"]) == "1972-01-07 00:45 (0) 4"
+  expect shown(monrovia, ["1972-01-07 00:45Z H 4", "1972-01-07 00:44Z L 1"])
+    == "in:3: at the harbor, this tide would have a time with seconds, by its zone's clocks"
+}
+
+test "only the year on the zone's clocks has to be in the calendar" {
+  expect shown(moving(120, 0).in_zone("America/Santiago"), ["9999-12-31 23:59Z H 4"])
+    == "9999-12-31 22:59 (-180) 4"
+  expect shown(moving(-120, 0).in_zone("Etc/GMT-5"), ["0000-01-01 00:00Z H 4"])
+    == "0000-01-01 03:00 (300) 4"
+
+  (name, row) =
+    each(("Asia/Tokyo", "9999-12-31 15:00Z H 4"), ("Etc/GMT+5", "0000-01-01 04:59Z H 4"))
+  expect shown(Harbor {}.in_zone(name), [row]).ends_with("a year outside 0000 to 9999")
+}
+
+// The zones repeat themselves after 2100.
+test "no zone is ever a whole day from UTC" {
+  end = Moment.from_seconds(130 * 365 * 86_400)
+  for name in tzdata.names() {
+    clocks = tzdata.load(name) else panic("that's a zone")
+    var at = Moment.from_seconds(-1971 * 366 * 86_400)
+    while at < end {
+      expect OffsetMinutes.of(clocks.offset_at(at).seconds / 60) is not none
+      at = clocks.next_change(at) else end
+    }
+  }
 }

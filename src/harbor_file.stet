@@ -1,4 +1,5 @@
 // Reads a harbor's file, which has one setting on each line.
+import tzdata
 import ./harbor { Harbor, Ratio }
 import ./mistake { Problem }
 import ./number { Number }
@@ -9,6 +10,7 @@ const ratio_wanted = "a number above zero, with at most 12 digits and 6 decimals
 const add_wanted = "a number with at most 12 digits and 6 decimals"
 
 table Setting | title: Str   | wanted: Str {
+  zone        | "zone"       | "an IANA time zone such as Europe/London"
   supplied    | "supplied"   | "a UTC offset such as Z or -05:00"
   high_time   | "high time"  | time_wanted
   high_ratio  | "high ratio" | ratio_wanted
@@ -50,6 +52,8 @@ fn split(words: [Str]) -> (Setting, Text) {
 fn set(edit harbor: Harbor, setting: Setting, value: Str) {
   wrong = Problem { message: "`{setting.title}` is `{value}`, but should be {setting.wanted}" }
   match setting {
+    // The zones are built into the program, so the machine's own have no say.
+    :zone => harbor.zone = tzdata.load(value) else fail wrong
     :supplied => harbor.supplied = parse_offset(value) else fail wrong
     :high_time => harbor.high.minutes = parse_signed_clock(value) else fail wrong
     :high_ratio => harbor.high.ratio = parse_ratio(value) else fail wrong

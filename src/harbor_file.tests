@@ -5,21 +5,21 @@ fn refusal(text: Str) -> Text {
   "accepted"
 }
 
-const every_setting: [Str; 7] = [
+const every_setting: [Str; 8] = [
   "low add -0.1", "high time +00:35", "supplied -05:00", "low ratio 1.000001", "high add +2",
-  "low time -23:59", "high ratio 0.85",
+  "low time -23:59", "high ratio 0.85", "zone Etc/GMT+5",
 ]
 
 test "each setting is read into its own place" {
   harbor = read(every_setting.join("\n"))
-  expect harbor.supplied == -300
+  expect harbor.supplied == -300 and harbor.zone?.name() == "Etc/GMT+5"
   expect harbor.high == Difference { minutes: 35, ratio: 0.85, add: 2 }
   expect harbor.low == Difference { minutes: -1439, ratio: 1.000001, add: -0.1 }
 }
 
 test "a setting that's left out changes nothing" {
   harbor = read(each("", "# high time +00:35"))
-  expect harbor.supplied is none
+  expect harbor.supplied is none and harbor.zone is none
   expect harbor.high == Difference { minutes: 0, ratio: 1, add: 0 } and harbor.low == harbor.high
 }
 
@@ -31,7 +31,7 @@ test "blank lines, indenting and comments are allowed" {
 test "a setting can't be repeated, even with the same value" {
   again = each(every_setting)
   expect refusal("{every_setting.join("\n")}\n\n{again}")
-    == "in:9: `{again.cut_last(' ').0}` is given twice"
+    == "in:10: `{again.cut_last(' ').0}` is given twice"
 }
 
 test "an unknown setting is refused" {
@@ -61,6 +61,22 @@ test "a wrong offset is refused" {
   bad = each("", "z", "UTC", "05:00", "+24:00", "-0500", "Z Z")
   expect refusal("supplied {bad}")
     == "in:1: `supplied` is `{bad}`, but should be a UTC offset such as Z or -05:00"
+}
+
+test "an unknown zone is refused" {
+  bad = each(
+    "",
+    "Europe/Skerry",
+    "Europe",
+    "europe/london",
+    "BST",
+    "JST-9",
+    "+01:00",
+    "../UTC",
+    "localtime",
+  )
+  expect refusal("zone {bad}")
+    == "in:1: `zone` is `{bad}`, but should be an IANA time zone such as Europe/London"
 }
 
 test "a wrong number is refused" {

@@ -269,3 +269,39 @@ test "a wrong harbor exits with 1, and one that can't be read with 2" with scena
       == CommandResult { exit_code: 2, stderr: "tidebands: \"x\": no such file or folder\n" }
   })
 }
+
+test "a zone is refused if it's unknown, or if the predictions' offset is" with scenarios {
+  with_tool(() => {
+    expect run_quay(
+      dated_layout,
+      "date,time,kind,height\n2027-06-01,04:05,high,4.2\n",
+      "zone Europe/London\n",
+    )
+      == refused(
+        "t.csv: the harbor has a `zone`, but these times have no UTC offset. Give one in the harbor's file, as in `supplied Z`"
+      )
+
+    expect run_quay(
+      dated_layout,
+      "date,time,kind,height\n2027-06-01,04:05Z,high,4.2\n",
+      "high time +00:35\nzone Europe/Skerry\n",
+    )
+      == refused(
+        "quay.harbor:2: `zone` is `Europe/Skerry`, but should be an IANA time zone such as Europe/London"
+      )
+  })
+}
+
+test "only the new dates can split a day" with scenarios {
+  with_tool(() => {
+    tides = "date,time,kind,height\n2027-01-02,00:10+01:00,H,4\n2027-01-01,23:50Z,L,1"
+    expect run_quay(dated_layout, tides, "").exit_code == 1
+    expect run_quay(dated_layout, tides, "zone UTC").stdout.words().list()
+      == ["2027-01-01", "23:10", "2027-01-01", "23:50"]
+
+    // Newfoundland's clocks used to go back from 00:01 to 23:01.
+    autumn = "date,time,kind,height\n2010-11-07,02:30Z,H,4\n2010-11-07,03:00Z,L,1"
+    expect run_quay(dated_layout, autumn, "zone America/St_Johns")
+      == refused("t.csv:3: by its UTC offset this tide follows line 2, but its date is earlier")
+  })
+}
