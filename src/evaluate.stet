@@ -98,6 +98,12 @@ fn Evaluator.field(edit self, field: Field, spot: Spot) -> Value {
     :time => :text(tide.clock())
     :hour => whole(tide.minute / 60)
     :minute => whole(tide.minute % 60)
+    :clock => if tide.abbreviation is some(name) { :text(name) } else { :nothing }
+    :offset => if tide.offset is some(minutes) {
+      :number(Number(minutes).div(60, :half_up))
+    } else {
+      :nothing
+    }
     :height => :number(tide.height)
     :kind => :text(tide.kind.name)
     :high => :truth(tide.kind == :high)

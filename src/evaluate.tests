@@ -37,7 +37,21 @@ fn evaluated(source: Str, timetable: Timetable, spot: Spot) -> Value {
 
 test "every field" {
   expect Field.all.map(field => outcome(field.name)).join(" ")
-    == "04:05 4 5 4.25 high true false 2027-01-30 30 Saturday January 1 2027 2 7  false true"
+    == "04:05 4 5 nothing nothing 4.25 high true false 2027-01-30 30 Saturday January 1 2027 2 7  false true"
+}
+
+test "`offset` is in hours, and a row's own offset gives no `clock`" {
+  (suffix, hours) = each(
+    ("Z", "0"),
+    ("-03:30", "-3.5"),
+    ("+05:45", "5.75"),
+    ("+10:00", "10"),
+    ("-00:40", "-0.666667"),
+  )
+  timetable =
+    Timetable(predictions.read("date,time,kind,height\n2027-01-30,04:05{suffix},H,4").tides)
+  expect evaluated("offset", timetable, Spot { tide: 0 }).plain_text() == hours
+  expect evaluated("clock", timetable, Spot { tide: 0 }) == :nothing
 }
 
 test "arithmetic is exact, and binds in the usual way" {

@@ -48,6 +48,8 @@ pub table Field | yields: Type | need: Need {
   time          | :text        | :tide
   hour          | :number      | :tide
   minute        | :number      | :tide
+  clock         | :text        | :tide
+  offset        | :number      | :tide
   height        | :number      | :tide
   kind          | :text        | :tide
   high          | :truth       | :tide
@@ -64,6 +66,9 @@ pub table Field | yields: Type | need: Need {
   continued     | :truth       | :carrying
   continues     | :truth       | :column
 }
+
+// Layouts had these names for their own use before they were fields, and may still take them.
+pub fn Field.may_be_hidden(self) -> Bool { self is :clock | :offset }
 
 pub type Family = fallback | logic | equality | order | arithmetic
 

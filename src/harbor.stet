@@ -46,15 +46,16 @@ fn check_moments(tides: [Tide], complaint: Str) {
 
 fn Harbor.tide(self, port: Tide) -> Tide {
   difference = if port.kind == :high { @high } else { @low }
-  var offset = port.offset else @supplied
+  var offset = port.offset else @supplied, abbreviation: Text? = none
   instant = Tide { ..port, offset }.instant() + difference.minutes
   if @zone is some(clocks) {
-    seconds = clocks.offset_at(Moment.from_seconds(instant * 60)).seconds
-    if seconds % 60 != 0 {
+    local = clocks.offset_at(Moment.from_seconds(instant * 60))
+    if local.seconds % 60 != 0 {
       fail refusal(port, "a time with seconds, by its zone's clocks")
     }
 
-    offset = OffsetMinutes.of(seconds / 60) else panic("no zone is a whole day from UTC")
+    offset = OffsetMinutes.of(local.seconds / 60) else panic("no zone is a whole day from UTC")
+    abbreviation = local.name
   }
 
   on_clock = instant + (offset else 0)
@@ -66,6 +67,7 @@ fn Harbor.tide(self, port: Tide) -> Tide {
     date: time.Date.from_day_number(day),
     minute: on_clock.floor_mod(minutes_per_day),
     offset,
+    abbreviation,
     height,
   }
 }

@@ -1,5 +1,6 @@
 import ./evaluate { Evaluator, Spot }
 import ./formula { Field, Summary }
+import ./harbor_file
 import ./predictions
 import ./timetable { Timetable }
 
@@ -51,6 +52,20 @@ test "a `let` has a new name, and uses only earlier ones" {
   taken = each("a", "height", "or", "booklet")
   expect refusal_of(["let a = 1", "let {taken} = 2"]) == "in:2: the name `{taken}` is already taken"
   expect refusal_of(["let 2a = 1"]).starts_with("in:1: `2a` should be a letter")
+}
+
+test "of all the fields, a `let` may take the name of just `clock` and `offset`, and only once" {
+  name = each(Field.all).name
+  expect (refusal_of(["let {name} = 1"]) == "accepted") == (name is "clock" | "offset")
+  expect refusal_of(["let {name} = 1", "let {name} = 2"]).ends_with("`{name}` is already taken")
+}
+
+test "`clock` and `offset` are a single tide's, unless they're hidden" {
+  name = each("clock", "offset")
+  band = each("day heading", "page heading")
+  expect refusal_of([band, "|\{{name}}"])
+    == "in:2: `{name}` depends on a single tide, so it can't be in `{band}`"
+  expect refusal_of(["let {name} = 1", band, "|\{{name}}"]) == "accepted"
 }
 
 test "an `if` is closed by its `end`" {
@@ -207,8 +222,8 @@ test "a test may choose a page's own values just if a page may use it, and never
 
 // Says whether the formula ever tells two tides of one month apart.
 fn varies_within_a_month(source: Str) -> Bool {
-  rows = "date,time,kind,height\n2027-01-30,04:05,high,4\n2027-01-31,10:30,low,1"
-  timetable = Timetable(predictions.read(rows).tides)
+  rows = "date,time,kind,height\n2027-03-27,04:05Z,high,4\n2027-03-28,10:30Z,low,1"
+  timetable = Timetable(harbor_file.read("zone Europe/London").tides(predictions.read(rows).tides))
   var reader = Parser(), evaluator = Evaluator(timetable, [])
   reader.begin(source)
   parsed = reader.formula()

@@ -215,7 +215,7 @@ test "order, dates and footnotes go by the harbor's times and heights" with scen
     width 44
     height 6
     tide
-      |{date} {time} {kind:4} {height:9}{marks:1} {tide.moon}
+      |{date} {time} {kind:4} {height:9}{marks:1} {tide.moon}{clock}{offset}
     footnote "*" when height < 0
       |Dries on {page.list(date where height < 0)}
     `
@@ -303,5 +303,143 @@ test "only the new dates can split a day" with scenarios {
     autumn = "date,time,kind,height\n2010-11-07,02:30Z,H,4\n2010-11-07,03:00Z,L,1"
     expect run_quay(dated_layout, autumn, "zone America/St_Johns")
       == refused("t.csv:3: by its UTC offset this tide follows line 2, but its date is earlier")
+  })
+}
+
+test "the clocks go forward, and a tide passes into the next month" with scenarios {
+  bands = `
+    width 32
+    height 8
+    page heading
+      |Times are {page.list(clock, " and ")}
+    month heading
+      |{month}{fill}max {month.max(height):.1}
+    day margin 7
+      |{weekday:.3} {day}
+    tide
+      |{time} {clock:4} {height:4.1}
+    `
+  tides = """
+    date,time,kind,height
+    2027-03-28,00:59Z,high,4.2
+    2027-03-28,07:10Z,low,0.6
+    2027-03-31,17:05Z,low,1.4
+    2027-03-31,23:20Z,high,4.9
+    2027-04-01,05:45Z,low,1.3
+    """
+  harbor = "zone Europe/London\n"
+  with_tool(() => {
+    expect run_quay(bands, tides, harbor) == page_of([
+      "Times are GMT and BST           ",
+      "March                    max 4.2",
+      "Sun 28 00:59 GMT   4.2          ",
+      "       08:10 BST   0.6          ",
+      "Wed 31 18:05 BST   1.4          ",
+      "April                    max 4.9",
+      "Thu 1  00:20 BST   4.9          ",
+      "       06:45 BST   1.3          ",
+    ])
+  })
+}
+
+test "the clocks go back, and two tides show the same time" with scenarios {
+  bands = `
+    width 36
+    height 5
+    tide
+      |{date} {time} {clock:4} {offset:4} {kind}
+    `
+  tides = """
+    date,time,kind,height
+    2027-10-31,01:50,low,1.0
+    2027-10-31,00:40,high,4.1
+    2027-10-31,00:50,low,1.1
+    2027-10-30,22:45,high,4.0
+    """
+  harbor = "# A double tide\nsupplied Z\n\n  high time +00:30  # later here\nzone Europe/London\n"
+  with_tool(() => {
+    expect run_quay(bands, tides, harbor) == page_of([
+      "2027-10-31 00:15 BST     1 high     ",
+      "2027-10-31 01:50 BST     1 low      ",
+      "2027-10-31 01:10 GMT     0 high     ",
+      "2027-10-31 01:50 GMT     0 low      ",
+      "                                    ",
+    ])
+  })
+}
+
+test "--from and --to go by the harbor's dates" with scenarios {
+  bands = `
+    width 34
+    height 6
+    month heading
+      |{month}{if continued then " (cont.)"}: {month.count()} of {booklet.count()}, max {month.max(height)}
+    tide
+      |{date} {time} {clock} {offset}
+    column footing
+      if continues
+        |More overleaf
+      end
+    `
+  tides = """
+    date,time,kind,height
+    2027-01-15,03:29Z,high,9
+    2027-01-15,03:30Z,low,0.4
+    2027-01-16,00:10+09:00,high,1.5
+    2027-01-15,20:00Z,low,0.5
+    2027-01-17,03:29Z,high,1.6
+    2027-01-17,03:30Z,low,8
+    """
+  harbor = "zone America/St_Johns\nsupplied +02:00\n"
+  with_tool(() => {
+    expect run_quay(bands, tides, harbor, "--from 2027-01-15 --to 2027-01-16") == page_of([
+      "January: 4 of 4, max 1.6          ",
+      "2027-01-15 00:00 NST -3.5         ",
+      "2027-01-15 11:40 NST -3.5         ",
+      "2027-01-15 16:30 NST -3.5         ",
+      "2027-01-16 23:59 NST -3.5         ",
+      "                                  ",
+    ])
+  })
+}
+
+test "a `let` or a --set hides `offset` or `clock`" with scenarios {
+  bands = `
+    width 24
+    height 3
+    let offset = height - 1
+    page heading
+      |{clock}: {page.count()} tides
+    tide
+      |{date} {time} {offset}
+    `
+  tides = """
+    date,time,kind,height
+    2027-01-30,04:05+01:00,high,4.2
+    2027-01-30,23:59+01:00,low,0.5
+    2027-01-31,00:00+01:00,high,4.4
+    """
+  with_tool(() => {
+    write_file("l.bands", bands)
+    write_file("t.csv", tides)
+    expect run_command("l.bands t.csv --to 2027-01-30 --set 'clock=Harbor time'") == page_of([
+      "Harbor time: 2 tides    ",
+      "2027-01-30 04:05 3.2    ",
+      "2027-01-30 23:59 -0.5   ",
+    ])
+  })
+}
+
+test "a `let` hides `offset` only from the lines below it" with scenarios {
+  bands = `
+    width 9
+    height 2
+    let hours = offset
+    let offset = offset * 60
+    tide
+      |{hours} {offset}
+    `
+  with_tool(() => {
+    expect run_quay(bands, sample_tides, "supplied -03:30") == page_of(["-3.5 -210", "-3.5 -210"])
   })
 }

@@ -79,7 +79,8 @@ pub fn Parser.define(edit self, name: Str, value: Formula) {
     fail Problem { message: "`{name}` should be a letter, and then letters, digits or underscores" }
   }
 
-  if @names.has(name) or keywords.has(name) or Field.from_name(name) is not none {
+  is_reserved = Field.from_name(name) is some(field) and not field.may_be_hidden()
+  if @names.has(name) or keywords.has(name) or is_reserved {
     fail Problem { message: "the name `{name}` is already taken" }
   }
 

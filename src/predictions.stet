@@ -13,8 +13,9 @@ pub type OffsetMinutes = Int where -minutes_per_day < it < minutes_per_day
 
 pub data Tide {
   date: time.Date,
-  minute: MinuteOfDay,     // by the harbor's clocks
-  offset: OffsetMinutes?,  // how far those clocks are ahead of UTC, if that's known
+  minute: MinuteOfDay,         // by the harbor's clocks
+  offset: OffsetMinutes?,      // how far those clocks are ahead of UTC, if that's known
+  abbreviation: Text? = none,  // of those clocks' zone at that moment, such as BST
   kind: Kind,
   height: Number,
   extras: List<Text>,  // a cell for each of the extra columns
