@@ -95,7 +95,7 @@ fn formatted(value: Value, format: Format) -> Value {
 fn Evaluator.field(edit self, field: Field, spot: Spot) -> Value {
   tide = @timetable.tides[spot.tide]
   match field {
-    :time => :text(tide.clock())
+    :time => :text(tide.time_text())
     :hour => whole(tide.minute / 60)
     :minute => whole(tide.minute % 60)
     :clock => if tide.abbreviation is some(name) { :text(name) } else { :nothing }

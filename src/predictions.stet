@@ -27,7 +27,7 @@ pub data Tide {
 pub data Predictions { tides: List<Tide>, extra_columns: List<Text> }
 
 // Returns the time by the harbor's clocks, as in "04:12".
-pub fn Tide.clock(self) -> Text { "{(@minute / 60).zero_pad(2)}:{(@minute % 60).zero_pad(2)}" }
+pub fn Tide.time_text(self) -> Text { "{(@minute / 60).zero_pad(2)}:{(@minute % 60).zero_pad(2)}" }
 
 // Returns the minutes since 1970. If the rows have no offsets, the harbor's clocks set the order.
 pub fn Tide.instant(self) -> Int {

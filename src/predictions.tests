@@ -9,14 +9,15 @@ fn row_refusal(row: Str) -> Text { refusal("date,time,kind,height\n{row}\n") }
 
 test "a row gives a tide" {
   tide = read_row("2028-02-29,04:12,low,-0.25")
-  expect "{tide.date} {tide.clock()}" == "2028-02-29 04:12"
+  expect "{tide.date} {tide.time_text()}" == "2028-02-29 04:12"
   expect tide.kind == :low and tide.height == -0.25 and tide.offset is none and tide.line == 2
 }
 
 test "a spreadsheet's export is read, with its columns in any order" {
   found = read("\u{feff}Height, Note,KIND,Time,Date\r\n 4.5 ,\"a, b\",HW,23:59,2027-01-01\r\n\r\n")
   expect found.extra_columns == ["note"] and found.tides[0].extras == ["a, b"]
-  expect found.tides.map(tide => (tide.clock(), tide.kind, tide.height)) == [("23:59", :high, 4.5)]
+  expect found.tides.map(tide => (tide.time_text(), tide.kind, tide.height))
+    == [("23:59", :high, 4.5)]
 }
 
 test "each word for a kind" {

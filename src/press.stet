@@ -367,7 +367,7 @@ fn Press.blame(self, problem: Problem, line: Int, scope: Scope, spot: Spot) -> M
 fn Press.subject(self, scope: Scope, spot: Spot) -> Text {
   tide = @timetable.tides[spot.tide]
   match scope {
-    :tide => "the tide at {tide.date} {tide.clock()}"
+    :tide => "the tide at {tide.date} {tide.time_text()}"
     :day => "{tide.date}"
     :month => "{tide.date.year_month()}"
     :column => "column {spot.its_column().number} of page {spot.its_page().number}"
