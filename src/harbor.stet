@@ -19,6 +19,16 @@ pub data Harbor {
 
 // Returns the harbor's tide for each of the port's, in the same order.
 pub fn Harbor.tides(self, port: [Tide]) -> List<Tide> {
+  claim if succeeds {
+    result.size == port.size and every at in 0..port.size { @turns(port[at], result[at]) }
+  }
+
+  // A repeated moment isn't hidden by moving its tides apart, and no offset is ever guessed.
+  claim if succeeds { has_distinct_moments(port) }
+  claim if succeeds and @zone is not none and @supplied is none {
+    every tide in port { tide.offset is not none }
+  }
+
   if @zone is not none and @supplied is none and port.any(tide => tide.offset is none) {
     fail Mistake {
       line: none,
@@ -33,9 +43,57 @@ pub fn Harbor.tides(self, port: [Tide]) -> List<Tide> {
   tides
 }
 
+spec fn Harbor.turns(self, port: Tide, tide: Tide) -> Bool {
+  difference = match port.kind {
+    :high => @high
+    :low => @low
+  }
+
+  moment_of(tide, none) == moment_of(port, @supplied) + difference.minutes
+    and @has_clocks_of(port, tide)
+    and is_rounded(
+      tide.height.units - difference.add.units,
+      port.height.units * difference.ratio.units,
+    )
+    and tide.kind == port.kind
+    and tide.extras == port.extras
+    and tide.line == port.line
+}
+
+// Returns the minutes since 1970 that a tide's date, time and offset stand for.
+spec fn moment_of(tide: Tide, assumed: OffsetMinutes?) -> Int {
+  Int(tide.date.day_number()) * 24 * 60 + tide.minute - ((tide.offset else assumed) else 0)
+}
+
+// Says that the tide is told by the zone's clocks at its own moment, or else by the port's.
+spec fn Harbor.has_clocks_of(self, port: Tide, tide: Tide) -> Bool {
+  clocks =
+    @zone else return tide.offset == (port.offset else @supplied) and tide.abbreviation is none
+  local = clocks.offset_at(Moment.from_seconds(tide.instant() * 60))
+  tide.offset is some(minutes) and minutes * 60 == local.seconds and tide.abbreviation == local.name
+}
+
+// Says that a number of millionths is the nearest to a product of two, with halves away from zero.
+spec fn is_rounded(millionths: Int, product: Int) -> Bool {
+  error = millionths * 1_000_000 - product
+  if product < 0 { -500_000 <= error < 500_000 } else { -500_000 < error <= 500_000 }
+}
+
+spec fn has_distinct_moments(tides: [Tide]) -> Bool {
+  every later in 0..tides.size {
+    every earlier in 0..later { tides[earlier].instant() != tides[later].instant() }
+  }
+}
+
 fn check_moments(tides: [Tide], complaint: Str) {
+  claim succeeds == has_distinct_moments(tides)
+
   var lines = Map<Int, Int>()
-  for tide in tides {
+  for at, tide in tides {
+    invariant every moment, _ in lines {
+      any earlier in 0..at { tides[earlier].instant() == moment }
+    }
+
     if lines.get(tide.instant()) is some(other) {
       fail Mistake { line: tide.line, message: "line {other} {complaint}" }
     }
@@ -45,6 +103,8 @@ fn check_moments(tides: [Tide], complaint: Str) {
 }
 
 fn Harbor.tide(self, port: Tide) -> Tide {
+  claim if succeeds { @turns(port, result) }
+
   difference = if port.kind == :high { @high } else { @low }
   var offset = port.offset else @supplied, abbreviation: Text? = none
   instant = Tide { ..port, offset }.instant() + difference.minutes

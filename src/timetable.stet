@@ -31,6 +31,15 @@ spec fn in_time_order(tides: [Tide]) -> Bool {
   }
 }
 
+spec fn is_printable(tides: [Tide]) -> Bool {
+  every later in 0..tides.size {
+    every earlier in 0..later {
+      tides[earlier].instant() < tides[later].instant()
+        and day_key(tides[earlier]) <= day_key(tides[later])
+    }
+  }
+}
+
 // Says that the span holds all the tides of one date, and no others.
 spec fn is_whole_day(day: Span, tides: [Tide]) -> Bool {
   day.end <= tides.size and every at in 0..tides.size {
@@ -59,7 +68,9 @@ pub fn Timetable.new(supplied: [Tide], dates: Dates = Dates {}) -> Timetable {
   check_order(tides)
 
   extent = "{tides[0].date} to {tides[tides.size - 1].date}"
+  prove is_printable(tides)
   tides.retain(tide => dates.has(tide.date))
+  prove is_printable(tides)
   if tides.is_empty() {
     fail Mistake {
       line: none,
