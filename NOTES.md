@@ -33,8 +33,9 @@ There are none.
   to be split. UTC offsets can do that, and so can a zone whose clocks go back over midnight.
 - A time that has seconds is refused, whether it's supplied so or a zone's old local mean time gives
   it them.
-- Every row is checked, moved and corrected, even if it's outside `--from` and `--to`. So a spare day
-  can refuse the predictions, though never the layout.
+- Every row is moved and checked, even if it's outside `--from` and `--to`. So a spare day's tide is
+  refused too if it would get seconds, a year outside the calendar or too large a height.
+- If `--harbor`, `--from` or `--to` is given twice, the last one counts.
 - Only a tide's new date has to be in the years 0000 to 9999, and not its date in UTC.
 - A harbor's ratios and additions are written as heights are. A height is too large if it's so either
   after the ratio or after the addition.

@@ -24,3 +24,16 @@ code=0
 [ "$code" -eq 1 ]
 [ ! -s out ]
 grep -qF 'pocket.bands:12: nothing is named `harbor`' err
+
+# README.md's harbor. Its first tide comes from the spare day, and no empty cell is listed.
+"$PROGRAM" "$examples/card.bands" "$examples/port.csv" --harbor "$examples/quay.harbor" \
+  --from 2027-07-18 --to 2027-07-19 > card
+sed 's/ *$//' card > trimmed
+diff trimmed - <<'END'
+Times are BST                        Moon: full
+Sunday 18 July         | Monday 19 July
+00:47 high  3.91       | 01:37 high  4.08
+06:05 low   0.50       | 06:55 low   0.30
+13:12 high  4.00       | 14:02 high  4.17
+18:30 low   0.40       | 19:20 low   0.20
+END
