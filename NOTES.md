@@ -1,7 +1,11 @@
 # Notes
 
 ## Open questions
-There are none.
+- **May a page's heading or footnotes print a range, as in `page.max(height - previous(height))`?**
+  It's refused for now. The range of a page's first tide is made from a tide on the page before,
+  and rule 4 keeps such values out, as it does `page.max(height - month.mean(height))`. A page may
+  still test its tides' ranges, and a column's bands may print them. If a range counts as its tide's
+  own, it could be allowed, but then `page.first(height - rise)` would print another page's height.
 
 ## Rules that must always hold
 1. Every tide that I supplied, and whose new date is within my dates, is printed exactly once, under
@@ -17,6 +21,8 @@ There are none.
 8. A printed tide's moment is exactly its supplied moment plus its kind's time difference, whatever
    the zone.
 9. Without `--harbor`, `--from` and `--to`, every tide is printed as I supplied it.
+10. A tide's `previous` and `next` are its neighbors in the booklet's time order, whatever order I
+    supplied the rows in.
 
 ## Other rules
 - Each page takes as many days as fit beside the heading and footnotes that those days bring, and
@@ -40,8 +46,12 @@ There are none.
 - A harbor's ratios and additions are written as heights are. A height is too large if it's so either
   after the ratio or after the addition.
 - A harbor's settings are in lower case, and a zone's name has IANA's own capitals.
-- A `let` named `clock` or `offset` hides the tide's value only from the lines below it, so
-  `let offset = offset * 60` works.
+- A `let` named `clock`, `offset`, `previous` or `next` hides that word only from the lines below it,
+  so `let offset = offset * 60` and `let next = next(time)` work.
+- A tide outside `--from` and `--to` is no tide's `previous` or `next`, so the booklet's first tide
+  has no range even if a spare day was supplied.
+- By rule 4, a page's heading, footing and footnotes can't print a value of `previous` or `next`, or
+  test one alone. They can compare it with a value of the tide or its day, as they can a month's total.
 - Numbers are exact to 6 decimals. Products, quotients, means and printed numbers are rounded to the
   nearest, with halves away from zero. A number beyond about 9 trillion is refused.
 - Every line is padded with spaces to the page's width. Width that the columns can't share equally
