@@ -1,7 +1,7 @@
 // Works out a formula's value at one spot in the booklet.
 import time
 import ./band { Footnote }
-import ./formula { Field, Formula, Group, Operator, Total, Value }
+import ./formula { Field, Formula, Group, Operator, Side, Total, Value }
 import ./mistake { Problem }
 import ./number { Number }
 import ./paging { Place }
@@ -65,6 +65,11 @@ pub fn Evaluator.value(edit self, formula: Formula, spot: Spot) -> Value {
       @value(when_false, spot)
     }
     :total(total) => @total(total, @tides_of(total.group, spot))
+    :neighbor(side, subject) => if @neighbor(side, spot.tide) is some(tide) {
+      @value(subject, Spot { tide })
+    } else {
+      :nothing
+    }
     :formatted(operand, format) => {
       value = @value(operand, spot)
       formatted(value, format) catch problem {
@@ -208,6 +213,12 @@ fn calculate(operator: Operator, left: Value, right: Value) -> Value {
 }
 
 fn too_large() -> Problem { Problem { message: "a number is too large" } }
+
+// Takes and returns a tide's position. It's none beyond either end of the booklet.
+fn Evaluator.neighbor(self, side: Side, tide: Size) -> Size? {
+  other = if side == :previous { tide - 1 } else { tide + 1 }
+  if 0 <= other < @timetable.tides.size { other } else { none }
+}
 
 fn Evaluator.tides_of(self, group: Group, spot: Spot) -> Span {
   claim is_group(result, group, spot, @timetable)

@@ -114,13 +114,14 @@ test "a wrong formula is refused, even in a branch that isn't taken" {
 
 test "deep nesting is refused before the stack runs out" {
   expect outcome("(".repeat(400) + "1" + ")".repeat(400)) == "1"
-  expect outcome(each("(", "-", "not ", "1 + ").repeat(100_000))
+  expect outcome(each("(", "-", "not ", "1 + ", "next(").repeat(100_000))
     == "error: this is nested too deeply"
 }
 
 test "the limits on nesting, decimals and widths can be reached" {
   expect outcome("0" + " + 1".repeat(500)) == "500"
   expect outcome("0" + " + 1".repeat(501)) == "error: this is nested too deeply"
+  expect outcome("next(previous(".repeat(249) + "time" + "))".repeat(249)) == "04:05"
   expect outcome(`"{height:.6}"`) == "4.250000"
   expect outcome(`"{time:10000}"`).size == 10_000
 }
@@ -207,6 +208,45 @@ test "a wrong total is refused" {
   expect outcome("day.biggest(height)").starts_with("error: no total is named `biggest`. There are")
   expect outcome("month.max(page)")
     == "error: `page` depends on the page, so it can't be inside `month.max`"
+}
+
+test "`previous` and `next` give a number, a text or a test, in any day or month" {
+  expect outcome("booklet.list(height - previous(height))") == "-4.35, 4.6, 0, -3.5, 2"
+  expect outcome("booklet.list(next(time))") == "10:30, 16:45, 05:00, 00:10, 06:20"
+  expect outcome("booklet.list(time where high and previous(high))") == "05:00"
+  expect outcome("day.last(next(date))") == "2027-01-31"
+  expect outcome("month.last(next(month))") == "February"
+}
+
+test "all of the formula is worked out for the other tide" {
+  expect outcome(`booklet.list("{time} {previous(day.count())}{next(month.count())}")`)
+    == "04:05 4, 10:30 34, 16:45 34, 05:00 32, 00:10 12, 06:20 2"
+  expect outcome("next(next(time))") == "16:45" and outcome("next(previous(time))") == "04:05"
+}
+
+test "beyond either end of the booklet there's nothing, whatever the formula is" {
+  subject = each("7", `"a"`, "1 == 1", "booklet.count()", "height otherwise 0", "next(time)")
+  expect outcome("previous({subject})") == "nothing"
+  expect outcome("booklet.last(next({subject}) where time == \"06:20\")") == "nothing"
+  expect outcome("previous({subject}) otherwise {subject}") == outcome(subject)
+}
+
+test "a wrong `previous` or `next` is refused" {
+  side = each("previous", "next")
+  expect outcome("{side}()") == "error: expected a value, but found `)`"
+  expect outcome("{side}(height, 2)") == "error: expected `)`, but found `,`"
+  expect outcome("{side}(height where high)") == "error: expected `)`, but found `where`"
+  expect outcome("{side}(time) + 1") == "error: `+` can't mix text with a number"
+  expect outcome(side) == "error: nothing is named `{side}`"
+  expect outcome("{side}(page)")
+    == "error: `page` depends on the page, so it can't be inside `{side}`"
+}
+
+test "`next` takes just what a total does" {
+  subject =
+    each(Field.all.map(field => Text(field.name)) + Group.all.map(group => "{group.name}.count()"))
+  in_total = outcome("booklet.first({subject} where hour == 10)")
+  expect outcome("next({subject})") == in_total.replace("booklet.first", "next")
 }
 
 test "quoted text can have fields" {

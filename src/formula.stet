@@ -41,7 +41,7 @@ pub table Need | phrase: Str {
   footnotes    | "a single tide's footnotes"
   carrying     | "whether a month's heading was carried"
   elsewhere    | "tides that may be on other pages"
-  wider_test   | "a test of a month or the booklet alone"
+  wider_test   | "a test of a month, the booklet or a neighboring tide alone"
 }
 
 pub table Field | yields: Type | need: Need {
@@ -127,6 +127,9 @@ pub data Total {
   separator: Text,  // for `list`
 }
 
+// Which of a tide's two neighbors in the booklet is meant.
+pub type Side = previous | next
+
 pub type Node =
   | constant(Value)
   | field(Field)
@@ -135,6 +138,7 @@ pub type Node =
   | binary(Operator, Formula, Formula)
   | choice(condition: Formula, when_true: Formula, when_false: Formula)
   | total(Total)
+  | neighbor(Side, Formula)
   | formatted(Formula, Format)
   | joined(List<Formula>)
 
@@ -142,8 +146,9 @@ pub type Node =
 pub type Needs = Map<Need, Text>
 
 // What a formula's value is about. `height` and `height - month.mean(height)` are a tide's own, and
-// `month.mean(height) + 1` is wider. A test that's wider says nothing of any one tide. A
-// constant is neither, and nor is `year`, which is the same for all of a month's tides.
+// `month.mean(height) + 1` and `next(height)` are wider. A test that's wider says nothing of the
+// tide itself. A constant is neither, and nor is `year`, which is the same for all of a month's
+// tides.
 type Topic = neither | own | wider
 
 pub type Formula {
@@ -188,6 +193,7 @@ fn topic_of(node: Node, parts: [Formula]) -> Topic {
     } else {
       :own
     }
+    :neighbor(..) => :wider
     // These may hand on a wider value as it is, whatever their other parts are about.
     :choice(..) | :binary(:otherwise, _, _) if has_wider => :wider
     _ if parts.any(part => part.topic == :own) => :own
@@ -290,6 +296,19 @@ pub fn formatted(value: Formula, format: Format) -> Formula {
 
 // Each part is a text constant or is formatted.
 pub fn joined(parts: [Formula]) -> Formula { branch(:joined(parts), :text, parts) }
+
+// The neighbor may be on another page, so a page's bands can use it only as they can a month's
+// total: `page.any(height > next(height))` is about their own tides, and `page.last(next(time))`
+// and `page.any(next(low))` aren't.
+pub fn of_neighbor(side: Side, subject: Formula) -> Formula {
+  subject.must_follow_from_tide("inside `{side.name}`")
+
+  var needs: Needs = Map()
+  needs[:tide] = side.name
+  needs[:elsewhere] = side.name
+  if subject.yields == :truth or subject.needs.has(:wider_test) { needs[:wider_test] = side.name }
+  Formula { ..branch(:neighbor(side, subject), subject.yields, [subject]), needs }
+}
 
 pub fn of_total(total: Total) -> Formula {
   name = "{total.group.name}.{total.summary.name}"

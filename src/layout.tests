@@ -68,6 +68,14 @@ test "`clock` and `offset` are a single tide's, unless they're hidden" {
   expect refusal_of(["let {name} = 1", band, "|\{{name}}"]) == "accepted"
 }
 
+test "`previous` and `next` need a single tide, whatever is inside them" {
+  side = each("previous", "next")
+  value = "{side}({each("height", "date", "month.count()", "7")})"
+  band = each(Band.all.filter(other => other != :tide))
+  expect refusal_of([opening(band), "|\{{value}}"])
+    == "in:2: `{side}` depends on a single tide, so it can't be in `{band.title}`"
+}
+
 test "an `if` is closed by its `end`" {
   expect refusal_of(["day heading", "if day == 1", "else if day == 2", "else", "end"]) == "accepted"
   expect refusal("tide\nif high\nif low\nend\n|x") == "in:2: this `if` has no `end`"
@@ -100,6 +108,15 @@ test "a page's bands can't describe tides that are on other pages" {
       "page.max(day.min(1 + booklet.count()))",
       "`page.max` depends on tides that may be on other pages",
     ),
+    ("page.last(next(date))", "`page.last` depends on tides that may be on other pages"),
+    (
+      `page.list("{time} to {next(time)}")`,
+      "`page.list` depends on tides that may be on other pages",
+    ),
+    (
+      "page.max(height - previous(height))",
+      "`page.max` depends on tides that may be on other pages",
+    ),
     ("date", "`date` depends on a single day"),
     ("column.count()", "`column.count` depends on the column"),
   )
@@ -118,8 +135,9 @@ test "a page's bands may compare its tides with their month" {
   ]) == "accepted"
 }
 
-// Each of these is true or false of a whole month or booklet, whichever tide it's tried on.
-const wider_tests: [Str; 11] = [
+// Each of these is true or false of a whole month or booklet, or of a neighbor, whatever the tide
+// that it's tried on is like.
+const wider_tests: [Str; 20] = [
   "booklet.max(height) > 5.5",
   "5.5 < 2 * month.max(height where high) - 1",
   "month.any(height > 5.5)",
@@ -131,10 +149,19 @@ const wider_tests: [Str; 11] = [
   "(if high then booklet.max(height)) > 5.5",
   "(if height > 99 then height else booklet.max(height)) > 5.5",
   "(month.max(height) otherwise height) > 5.5",
+  "next(low)",
+  "next(height) < 0",
+  "previous(height < 0)",
+  "previous(height) > next(height)",
+  "previous(height) == month.max(height)",
+  "previous(height == month.max(height))",
+  "day.last(next(height)) < 0",
+  "(next(height) otherwise height) < 0",
+  "height > next(if booklet.max(height) > 5.5 then -99 else 99)",
 ]
 
 // Each of these compares a value of the tide, or of its day, with a wider one.
-const own_tests: [Str; 9] = [
+const own_tests: [Str; 14] = [
   "height == month.max(height)",
   "0.9 * booklet.max(height) < height",
   "month.max(height) - height < 0.1",
@@ -144,6 +171,11 @@ const own_tests: [Str; 9] = [
   "date == booklet.last(date)",
   "height > (if high then month.mean(height where high) else month.mean(height where low))",
   "height == booklet.max(height where month.count() > 9)",
+  "height - previous(height) > 4",
+  "kind == next(kind)",
+  "day.max(height - previous(height)) > 4",
+  "day.max(height) > previous(day.max(height))",
+  "height - previous(height) == month.max(height - previous(height) where previous(low))",
 ]
 
 // Returns the test by itself, and inside each thing that might hide it.
@@ -161,7 +193,7 @@ fn disguises(test: Str) -> List<Text> {
   ]
 }
 
-test "a page's bands can test a month or the booklet only against the page's own tides" {
+test "a page's bands can test a month, the booklet or a neighbor only against the page's own tides" {
   band = each(Band.page_heading, Band.page_footing, Band.footnote)
   (total, line) = each(
     ("page.any", `|{if page.any(it) then "A tide over 5.5"}`),
@@ -170,8 +202,8 @@ test "a page's bands can test a month or the booklet only against the page's own
   )
   for test in wider_tests.flat_map(test => disguises(test)) {
     expect refusal_of([opening(band), line.replace("it)", "{test})")])
-      == "in:2: `{total}` depends on a test of a month or the booklet alone, so it can't be in "
-        + "`{band.title}`"
+      == "in:2: `{total}` depends on a test of a month, the booklet or a neighboring tide alone, "
+        + "so it can't be in `{band.title}`"
     expect refusal_of(["let it = {test}", opening(band), line])
       .starts_with("in:3: `{total}` depends")
   }
@@ -208,7 +240,7 @@ fn choosing_totals(number: Str) -> List<Text> {
 test "a test may choose a page's own values just if a page may use it, and never a wider value" {
   (test, is_allowed) =
     each(own_tests.map(own => (own, true)) + wider_tests.map(wider => (wider, false)))
-  for number in ["height", "month.max(height)", "booklet.max(height) - height"] {
+  for number in ["height", "month.max(height)", "booklet.max(height) - height", "next(height)"] {
     for total in choosing_totals(number) {
       verdict = refusal_of(["let it = {test}", "page heading", "|\{{total}}"])
       if is_allowed and number == "height" {
@@ -245,7 +277,7 @@ test "a wider total can be compared with just the values that tell a month's tid
   expect refusal_of(["footnote when {field} == {field}"]) == "accepted"
 }
 
-test "other bands may test a month or the booklet alone" {
+test "other bands may test a month, the booklet or a neighbor alone" {
   test = each(wider_tests)
   expect refusal_of(["day heading", "if day.any({test})", "end"]) == "accepted"
   expect refusal_of(["column heading", "if column.any({test})", "end"]) == "accepted"

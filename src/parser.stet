@@ -2,7 +2,7 @@
 part template
 
 import scan
-import ./formula { Field, Formula, Group, Operator, Summary, Total }
+import ./formula { Field, Formula, Group, Operator, Side, Summary, Total }
 import ./mistake { Problem }
 import ./number { Number }
 import ./typeset { Align, Fill, Format, Measure, max_measure }
@@ -161,6 +161,7 @@ fn Parser.named(edit self) -> Formula {
 
   if name == "tide" and @input.eat(".") { return @extra() }
   if @names.get(name) is some(defined) { return defined }
+  if Side.from_name(name) is some(side) and @eat("(") { return @neighbor(side) }
 
   field = Field.from_name(name) else fail Problem { message: "nothing is named `{name}`" }
   formula.of_field(field)
@@ -171,6 +172,13 @@ fn Parser.extra(edit self) -> Formula {
   column = @extra_columns.find(name)
     else fail Problem { message: "the predictions have no extra column named `{name}`" }
   formula.of_extra(column, name)
+}
+
+// Reads what follows the opening parenthesis.
+fn Parser.neighbor(edit self, side: Side) -> Formula {
+  subject = @operation(1)
+  @demand(")")
+  formula.of_neighbor(side, subject)
 }
 
 fn Parser.is_past_subject(self) -> Bool {
