@@ -63,6 +63,7 @@ type Part =
   | drying_note
   | top_note
   | leap_note
+  | fall_note
 
 table source_of(part: Part) -> List<Text> {
   :page_heading   => ["page heading", `|{page.first(tide.id)}{fill "."}{page.last(tide.id)}`]
@@ -74,11 +75,12 @@ table source_of(part: Part) -> List<Text> {
   :between_days   => ["between days", `|-{day}`]
   :between_months => ["between months", `|={month_number}`, "|="]
   :day_heading    => ["day heading", `|D{day} P{page} C{column} {column.min(height)}`]
-  :day_footing    => ["day footing", "if day.any(low)", `|{day.count(low)} low`, "end"]
+  :day_footing    => ["day footing", "if day.any(low)", `|{day.count(low)} low {onward}`, "end"]
   :day_margin     => ["day margin 2", `|{day}`, "|潮"]
   :drying_note    => [`footnote "*" when dries`, `> Dries at {page.list(tide.id where dries, " ")}`]
   :top_note       => [`footnote "†" when top`, `|{page.count(top)} at the top`]
   :leap_note      => ["footnote when year == 2028", "|Leap year"]
+  :fall_note      => ["footnote when falls", `|{page.count(falls)} to fall far`]
 }
 
 type MonthStart = anywhere | column | page
@@ -118,6 +120,8 @@ fn Design.source(self) -> Text {
     "month starts {@month_starts}",
     "let dries = height < 0",
     "let top = height == month.max(height)",
+    "let falls = height - next(height) > 6",
+    `let onward = "{day.sum(height - previous(height))} {day.last(next(tide.id) otherwise "end")}"`,
     "tide across {@across}",
     `|{time}{kind:.1}{marks}`,
     "if height > 7",
@@ -153,6 +157,9 @@ fn Model.month_of(self, tide: Sample) -> List<Sample> { @all.filter(s => same_mo
 fn Model.opens_month(self, tide: Sample) -> Bool { @month_of(tide).first() == tide }
 fn Model.closes_month(self, tide: Sample) -> Bool { @month_of(tide).last() == tide }
 fn Model.top_of(self, tide: Sample) -> Int { levels(@month_of(tide)).max() else panic("no tides") }
+
+fn Model.previous(self, tide: Sample) -> Sample? { @all.filter(s => s.id() < tide.id()).last() }
+fn Model.next(self, tide: Sample) -> Sample? { @all.filter(s => s.id() > tide.id()).first() }
 
 fn Model.lines_if(self, part: Part, take lines: List<Text>) -> List<Text> {
   if @design.has(part) { lines } else { [] }
@@ -197,7 +204,12 @@ fn Model.day(self, day: [Sample], is_at_top: Bool, place: Str) -> List<Text> {
 
   lines += @lines_if(:day_heading, ["D{first.day()} {place}"]) + @rows(day)
   lows = day.count(tide => tide.is_low)
-  if lows > 0 { lines += @lines_if(:day_footing, ["{lows} low"]) }
+  rise = day.sum(tide => if @previous(tide) is some(other) { tide.level - other.level } else { 0 })
+  onward = @next(day[day.size - 1]).map(tide => tide.id()) else "end"
+  if lows > 0 {
+    lines += @lines_if(:day_footing, ["{lows} low {rise} {onward}"])
+  }
+
   if @closes_month(day[day.size - 1]) {
     lines += @lines_if(:month_footing, ["{levels(@month_of(first)).sum()} of {levels(@all).sum()}"])
   }
@@ -241,6 +253,8 @@ fn Model.footnotes(self, tides: [Sample]) -> List<Text> {
   tops = tides.count(tide => tide.level == @top_of(tide))
   if tops > 0 { lines += @lines_if(:top_note, ["† {tops} at the top"]) }
   if tides.any(tide => tide.year() == 2028) { lines += @lines_if(:leap_note, ["Leap year"]) }
+  falls = tides.count(tide => @next(tide) is some(other) and tide.level - other.level > 6)
+  if falls > 0 { lines += @lines_if(:fall_note, ["{falls} to fall far"]) }
   lines
 }
 
@@ -306,7 +320,7 @@ fn date_at(position: Digit?) -> time.Date? {
   time.Date.of(year, month, day)
 }
 
-fn printed(samples: [Sample], has_offsets: Bool, design: Design, trim: Trim) -> Text {
+fn printed(samples: [Sample], has_offsets: Bool, source: Str, trim: Trim) -> Text {
   rows = samples.map(s => {
     clock = s.clock() + if has_offsets { s.zone.suffix } else { "" }
     "{s.iso_date()},{clock},{if s.is_low { "L" } else { "H" }},{s.level},{s.id()}\n"
@@ -316,22 +330,28 @@ fn printed(samples: [Sample], has_offsets: Bool, design: Design, trim: Trim) -> 
     supplied = predictions.read("date,time,kind,height,id\n{rows.join("")}")
     given = layout.Given { extra_columns: supplied.extra_columns }
     asked = Dates { from: date_at(trim.from), to: date_at(trim.to) }
-    booklet.typeset(layout.read(design.source(), given), Timetable(supplied.tides, asked)).text
+    booklet.typeset(layout.read(source, given), Timetable(supplied.tides, asked)).text
   } catch Mistake(mistake) {
     // Of a day that's too tall, this keeps just the date.
     "refused {mistake.message.cut_text(" takes ").0}"
   }
 }
 
-fn compare(generated: [Sample], has_offsets: Bool, design: Design, trim: Trim = Trim {}) {
+// Keeps one tide for each moment, in the order that they came.
+fn distinct(generated: [Sample], has_offsets: Bool) -> List<Sample> {
   var samples = List<Sample>()
   for sample in generated {
     if samples.any(s => s.id() == sample.id()) { continue }
     samples.push(Sample { ..sample, zone: if has_offsets { sample.zone } else { :utc } })
   }
 
+  samples
+}
+
+fn compare(generated: [Sample], has_offsets: Bool, design: Design, trim: Trim = Trim {}) {
+  samples = distinct(generated, has_offsets)
   model = Model { design, all: samples.filter(s => trim.keeps(s)).sorted_by(s => s.id()) }
-  output = printed(samples, has_offsets, design, trim)
+  output = printed(samples, has_offsets, design.source(), trim)
   if model.all.is_empty() {
     expect output.starts_with("refused there are no tides on the dates")
   } else {
@@ -356,6 +376,31 @@ test "a booklet for some dates is the one that the model makes of just their tid
   trim: Trim,
 ) {
   compare([first] + others, has_offsets, design, trim)
+}
+
+test "each tide names the tides that are printed just before and after it" (
+  first: Sample,
+  others: List<Sample>,
+  has_offsets: Bool,
+  trim: Trim,
+) {
+  source = `
+    width 11
+    height 10
+    month starts page
+    tide
+      |{previous(tide.id) otherwise "-"} {tide.id} {next(tide.id) otherwise "-"}
+    `
+  samples = distinct([first] + others, has_offsets)
+  ids = samples.filter(s => trim.keeps(s)).map(s => s.id()).sorted()
+  if ids.is_empty() { return }
+
+  expected = List.filled_by(
+    ids.size,
+    at => "{ids.get(at - 1) else "-"} {ids[at]} {ids.get(at + 1) else "-"}",
+  )
+  output = printed(samples, has_offsets, source, trim).replace("\u{c}", "")
+  expect output.words().list().join(" ") == expected.join(" ")
 }
 
 // Generated lists are mostly short, so this makes sure of full columns and several pages.
