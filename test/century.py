@@ -63,6 +63,27 @@ def run(layout):
 spaced = run("width 24\nheight 10000\nbetween days\n|\ntide across 4\n|{time}")
 assert spaced.stdout.split() == [time[11:] for time in times]
 
+# Each tide's neighbors, and a total that's asked for its own month and for each neighbor's in turn.
+heights = {row[:16].replace(",", " "): round(float(row.split(",")[3]) * 100) for row in rows}
+rises = {time: heights[time] - heights[before] for before, time in zip(times, times[1:])}
+tops = {}
+for time, rise in rises.items():
+    tops[time[:7]] = max(rise, tops.get(time[:7], rise))
+
+neighbors = run("""width 48
+height 40
+let rise = (height - previous(height)) * 100
+let top = month.max(rise)
+tide
+|{rise},{next("{date} {time}")},{previous(top)},{top},{next(top)},{next(booklet.max(rise))}
+""")
+greatest = max(rises.values())
+assert [line.strip() for line in neighbors.stdout.splitlines() if line.strip()] == [
+    f"{rises.get(time, '')},{after},{tops.get(before[:7], '')},{tops[time[:7]]},"
+    f"{tops.get(after[:7], '')},{greatest if after else ''}"
+    for before, time, after in zip([""] + times, times, times[1:] + [""])
+]
+
 # A total that can't be worked out mustn't be tried again for each tide. These fail in each way
 # that a formula can, late in the century, and in each place that decides how tall a page is.
 for total, message in [
