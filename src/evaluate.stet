@@ -5,6 +5,7 @@ import ./formula { Field, Formula, Group, Operator, Side, Total, Value }
 import ./mistake { Problem }
 import ./number { Number }
 import ./paging { Place }
+import ./predictions { Tide }
 import ./span { Span }
 import ./timetable { Timetable }
 import ./typeset { Format }
@@ -216,8 +217,27 @@ fn too_large() -> Problem { Problem { message: "a number is too large" } }
 
 // Takes and returns a tide's position. It's none beyond either end of the booklet.
 fn Evaluator.neighbor(self, side: Side, tide: Size) -> Size? {
+  require tide < @timetable.tides.size
+  claim is_neighbor(result, side, @timetable.tides[tide], @timetable.tides)
+
   other = if side == :previous { tide - 1 } else { tide + 1 }
   if 0 <= other < @timetable.tides.size { other } else { none }
+}
+
+// Says that what's found is the nearest in time of the tides on that side, or that there are none.
+spec fn is_neighbor(found: Size?, side: Side, tide: Tide, tides: [Tide]) -> Bool {
+  at = found else return every other in tides { gap(side, tide, other) <= 0 }
+  at < tides.size and gap(side, tide, tides[at]) > 0 and every other in tides {
+    not (0 < gap(side, tide, other) < gap(side, tide, tides[at]))
+  }
+}
+
+// Returns how far the other tide lies to that side, in time.
+spec fn gap(side: Side, tide: Tide, other: Tide) -> Int {
+  match side {
+    :previous => tide.instant() - other.instant()
+    :next => other.instant() - tide.instant()
+  }
 }
 
 fn Evaluator.tides_of(self, group: Group, spot: Spot) -> Span {
