@@ -283,6 +283,15 @@ test "other bands may test a month, the booklet or a neighbor alone" {
   expect refusal_of(["column heading", "if column.any({test})", "end"]) == "accepted"
 }
 
+test "README.md's examples of where a page may use a neighbor" {
+  rise = "let rise = height - previous(height)"
+  expect refusal_of([rise, "column footing", `|{column.max(rise)} {page.max(rise)}`]) == "accepted"
+  expect refusal_of([rise, "footnote when rise > 4"]) == "accepted"
+  expect refusal_of(["footnote when high and kind == previous(kind)"]) == "accepted"
+  expect refusal_of(["footnote when high and previous(high)"])
+    == "in:1: `previous` has to be compared with a value of the tide or its day to be after `when`"
+}
+
 // README.md gives this as the limit of the check.
 test "a comparison is judged by what it names, and not by what its answer turns on" {
   expect refusal_of(["footnote when booklet.max(height) > 5.5 + 0 * height"]) == "accepted"

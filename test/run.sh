@@ -37,3 +37,21 @@ Sunday 18 July         | Monday 19 July
 13:12 high  4.00       | 14:02 high  4.17
 18:30 low   0.40       | 19:20 low   0.20
 END
+
+# README.md's ranges. They go by the harbor's heights, and no spare day's tide is a neighbor.
+"$PROGRAM" "$examples/ranges.bands" "$examples/port.csv" --harbor "$examples/quay.harbor" \
+  --from 2027-07-18 --to 2027-07-19 > ranges
+sed 's/ *$//' ranges > trimmed
+diff trimmed - <<'END'
+Day Time  Height  Range  Next
+Sun 00:47   3.91         06:05
+    06:05   0.50  -3.41  13:12
+    13:12   4.00   3.50  18:30
+    18:30   0.40  -3.60  01:37
+Mon 01:37   4.08   3.68  06:55
+    06:55   0.30  -3.78  14:02
+    14:02   4.17   3.87  19:20
+    19:20   0.20  -3.97  -
+----------------------------------
+Greatest rise 3.87
+END
