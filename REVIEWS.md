@@ -69,3 +69,75 @@ README.md or NOTES.md names each of the first six. Each was tried, and gives no 
 - The pocket layout on a century of tides, on pages of up to 10,000 lines and 400 columns: under 1 s.
   A wrapped column heading that lists all its dates took 20 s for ten years on pages of 10,000 lines,
   and under 0.1 s on pages of 66.
+
+## 2027-01-07, again, at c873841
+This looks where the review above didn't. No code has changed since, so its two bugs are still open.
+
+### Bugs, worst first
+1. **`every` counts nothing as a failure, though README.md says that nothing "is left out of totals".**
+
+       printf '%s\n' 'width 20' 'height 60' tide '|{time}' 'month heading' \
+         '|{month.min(if high then height)}' \
+         '|{if month.every(if high then height > 3) then "yes" else "no"}' > every.bands
+       tmp/main every.bands examples/skerry.csv
+
+   - Right: `3.44` and `yes`. The lows are left out, and January's lowest high is above 3.
+   - Seen: `3.44` and `no`, with exit 0. Likewise `day.every(previous(height > -1))` fails on the
+     booklet's first day, though every height is above -1.
+   - A test in src/evaluate.tests expects this, so it may be README.md that's wrong. Neither it nor
+     NOTES.md gives the exception.
+
+2. **A year's tides take 100 s if the predictions have thousands of named columns that aren't used.**
+   That's rare, but a spreadsheet's table that's stretched over whole rows names all 16,384.
+
+       awk 'NR == 1 { for (n = 1; n <= 16380; n++) { names = names ",Column" n; cells = cells "," } }
+            { print $0 (NR == 1 ? names : cells) }' examples/skerry.csv > wide.csv
+       tmp/main examples/ranges.bands wide.csv
+
+   - Right: a few seconds at most. With the same cells and no names over them, a year takes 0.05 s.
+   - Seen: the right pages, after 17 s for these 228 tides, and 101 s for a year's 1,411.
+
+3. **Two columns that have no name are refused if a space follows each comma.**
+
+       sed 's/$/,,/; s/,/, /g' examples/skerry.csv > spaced.csv
+       tmp/main examples/ranges.bands spaced.csv
+
+   - Right: the booklet. NOTES.md says that a column with no name is ignored, and it is if there's
+     only one, or if there are no spaces.
+   - Seen: exit 1, and `spaced.csv:1: two columns have the same name`.
+
+### For the owner to decide
+Each was tried, exits with 0 and gives no warning.
+- **At either end of the booklet, a total can answer for the wrong tide,** since nothing is left out.
+  With examples/skerry.csv, the last column's `column.last(next("{date} {time}")) otherwise "none"`
+  names its own last tide, 2027-02-28 20:04, as the next. If the booklet opens on its highest tide,
+  `month.highest(rise)` is another tide's rise, and `month.highest(time)` is still the highest's time.
+- **Two ditto marks in an extra column lose a tide.** After `sed '3,4s/$/"/' examples/port.csv`,
+  Saturday has no 17:00 low water. That's valid CSV, in which the row is part of a quoted cell.
+- **A decimal comma can cut a height short.** Under `date,time,kind,height,moon`, the row
+  `2027-01-30,04:05,high,4,2` has a height of 4. So it has if the last column has no name.
+- **Numbers in an extra column are compared as text.** With tidal coefficients, `month.max(tide.coef)`
+  was 99 in a month that had 109, and 118 of its 120 tides passed `tide.coef > "100"`.
+- **`if high then "H" otherwise "-"` prints a blank for a low.** It needs parentheses around the `if`,
+  though README.md calls `otherwise` the loosest operator.
+- **An empty harbor's file prints the standard port's tides.** And of two `--harbor`s, one with the
+  differences and then one with the zone, the first is dropped, as NOTES.md says.
+
+### More on the review above
+- Its second bug doesn't need `previous`. A square root from 20 `let`s such as
+  `let s2 = (s1 + v / s1) / 2` took 86 s for a year of tides, and 5 s with 16.
+- All 598 zone names were compared with Python's, in seven years from 1995 to 9998, and 583 agreed.
+  Besides its three, Winnipeg, Edmonton, Inuvik and El Aaiun differ by an hour in 2027, as do their
+  other names, and Chisinau in the hour that its clocks change. The program's rules are 2026f and the
+  machine's are 2025b, so these too may be newer rules.
+
+### What else was tried, with no bug found
+- 3,000 random booklets with `tide across`, tall margins, each `month starts`, carried headings, gaps of
+  a year, and headings, footings and footnotes whose heights depend on what lands beside them. A separate
+  model matched the 2,758 that printed byte for byte, and refused the other 242 for the same day.
+- 30,000 randomly damaged copies of three example layouts. None panicked, and each refusal named the
+  layout and printed no pages.
+- Empty, shortened, repeated and misplaced options, and `--set` texts with commas, braces or bad UTF-8.
+- Thai, Devanagari, Arabic and decomposed Korean text, no-break spaces, and `#`, quotes and braces in
+  printed text.
+- A released build, with its options before and between the files.
