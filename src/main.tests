@@ -657,3 +657,31 @@ test "a `let` hides `next` only from the lines below it" with scenarios {
       == refused("l.bands:5: expected `}`, but found `(time)}`")
   })
 }
+
+const card_layout = "width 20\nheight 5\ntide\n  |\{time} \{height:5.2}\n"
+const broken_row = "a quoted cell holds a line break, but a row has to be one line"
+
+test "two ditto marks are refused, and don't hide the tide between them" with scenarios {
+  tides = `
+    date,time,kind,height,moon
+    2027-07-17,04:35,low,0.9,full
+    2027-07-17,10:47,high,4.5,"
+    2027-07-17,17:00,low,0.8,"
+    2027-07-17,23:12,high,4.6,
+    `
+  with_tool(() => {
+    expect run_layout(card_layout, tides) == refused("t.csv:3: {broken_row}")
+  })
+}
+
+test "a line break is refused even in an unnamed column, outside the dates" with scenarios {
+  tides = `
+    date,time,kind,height,
+    2027-07-17,23:12,high,4.6,"spare day,
+    not checked"
+    2027-07-18,05:25,low,0.6,
+    `
+  with_tool(() => {
+    expect run_layout(card_layout, tides, "--from 2027-07-18") == refused("t.csv:2: {broken_row}")
+  })
+}
