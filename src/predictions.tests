@@ -53,3 +53,48 @@ test "other mistakes are refused with their line" {
   expect refusal("date,time,height\n") == "in: the first row doesn't name a `kind` column"
   expect refusal("") == "in: the first row doesn't name a `date` column"
 }
+
+// A cell as it's written, and as it's read. One that doesn't end on its own line isn't read.
+table Note | written: Str        | meaning: Str? {
+  empty    | ""                  | ""
+  plain    | "full"              | "full"
+  comma    | `"full, near"`      | "full, near"
+  quotes   | `"a ""blue"" moon"` | `a "blue" moon`
+  ditto    | `"`                 | none
+  lf       | "\"a\nb\""          | none
+  cr_lf    | "\"\r\n\""          | none
+  cr       | "\"a\r\""           | none
+}
+
+data NotedRow { note: Note, follows_blank_line: Bool, ends_in_cr_lf: Bool }
+
+// The first row's note is the name of the notes' column, which may be the first or the last.
+test "each line is a tide, or the first row that isn't one line is refused" (
+  heading: NotedRow,
+  others: List<NotedRow>,
+  notes_come_first: Bool,
+) {
+  var text = "", line = 0, expected = List<(Int, Text)>(), broken: Int? = none
+  for at, row in [heading] + others {
+    ending = if row.ends_in_cr_lf { "\r\n" } else { "\n" }
+    cells = if at == 0 { "date,time,kind,height" } else { "2027-01-01,04:12,H,1" }
+    note = row.note.written
+    if row.follows_blank_line { text += ending }
+    text += if notes_come_first { "{note},{cells}{ending}" } else { "{cells},{note}{ending}" }
+    line += if row.follows_blank_line { 2 } else { 1 }
+
+    if row.note.meaning is some(meaning) {
+      if at > 0 {
+        expected.push((line, if heading.note == :empty { "" } else { meaning }))
+      }
+    } else if broken is none {
+      broken = line
+    }
+  }
+
+  if broken is some(first) {
+    expect refusal(text).starts_with("in:{first}: ")
+  } else {
+    expect read(text).tides.map(tide => (tide.line, tide.extras.join(""))) == expected
+  }
+}
