@@ -33,6 +33,7 @@
 - A month's heading stays in the column of its first day, and its footing in that of its last.
 - A date with no tides isn't printed, and a gap in the predictions isn't reported. Highs and lows
   needn't alternate. A file with no tides at all is refused.
+- A CR alone in a quoted cell counts as a line break, so it's refused.
 - Two tides at one moment, as supplied or as moved, are refused with both line numbers, even if their
   rows agree. Nothing is merged or dropped.
 - If a tide follows one whose new date is later, the predictions are refused, since a day would have

@@ -96,12 +96,16 @@ test "a layout can use texts from --set, and the predictions' extra columns" wit
   })
 }
 
-test "a line break in a cell can't spoil a page" with scenarios {
+test "a line break or a form feed in a cell can't spoil a page" with scenarios {
   with_tool(() => {
     write_file("shared.bands", shared_layout)
     write_file("moon.csv", "date,time,kind,height,moon\n2027-01-22,04:12,H,4,\"a\nb\"")
+    expect run_command("shared.bands moon.csv --set harbor=A")
+      == refused("moon.csv:2: {broken_row}")
+
+    write_file("moon.csv", "date,time,kind,height,moon\n2027-01-22,04:12,H,4,\"a\u{c}b\"")
     expect run_command("shared.bands moon.csv --set harbor=A") == refused(
-      "shared.bands:6: for the tide at 2027-01-22 04:12, the control character U+000a can't be printed"
+      "shared.bands:6: for the tide at 2027-01-22 04:12, the control character U+000c can't be printed"
     )
   })
 }

@@ -48,6 +48,7 @@ pub fn read(text: Str) -> Predictions {
 }
 
 fn read_rows(text: Str) -> Predictions {
+  check_first_row(text)
   var rows = csv.named_reader(text, ',')
   rows.rename_columns(name => name.trim().lower_ascii())
   for name in required_columns {
@@ -58,7 +59,7 @@ fn read_rows(text: Str) -> Predictions {
 
   extra_columns = rows.names.filter(name => not name.is_empty() and not required_columns.has(name))
   var tides = List<Tide>()
-  while rows.next() {
+  while next_row(edit rows) {
     tide = read_tide(rows, extra_columns)
     if tides.first() is some(first) and (first.offset is none) != (tide.offset is none) {
       fail Mistake { line: tide.line, message: "give a UTC offset with every time, or with none" }
@@ -68,6 +69,31 @@ fn read_rows(text: Str) -> Predictions {
   }
 
   Predictions { tides, extra_columns }
+}
+
+// A named reader takes its first row as it's made, so that row never comes to `next_row`.
+fn check_first_row(text: Str) {
+  var rows = csv.reader(text, ',')
+  _ = next_row(edit rows)
+}
+
+// CSV lets a quoted cell hold line breaks, but then two ditto marks would swallow a tide.
+fn next_row(edit rows: csv.Reader) -> Bool {
+  has_row = rows.next() catch e {
+    // If the row ran on before it went wrong, the later line may have nothing wrong with it.
+    if e.line > rows.line { fail broken_row(rows) }
+    fail e
+  }
+
+  if has_row and rows.row.any(text => text.has('\n') or text.has('\r')) { fail broken_row(rows) }
+  has_row
+}
+
+fn broken_row(rows: csv.Reader) -> Mistake {
+  Mistake {
+    line: rows.line,
+    message: "a quoted cell holds a line break, but a row has to be one line",
+  }
 }
 
 fn read_tide(rows: csv.Reader, extra_columns: [Text]) -> Tide {
