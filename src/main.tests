@@ -689,3 +689,51 @@ test "a line break is refused even in an unnamed column, outside the dates" with
     expect run_layout(card_layout, tides, "--from 2027-07-18") == refused("t.csv:2: {broken_row}")
   })
 }
+
+const july_tides = "date,time,kind,height\n2027-07-17,04:35,low,0.9\n2027-07-17,10:47,high,4.5\n"
+
+const quay = """
+  # The quay.
+  zone Europe/London
+  supplied Z
+  high time +00:35
+  high ratio 0.85
+  low time -00:20
+  low add -0.1
+
+  """
+
+test "a CR alone is refused, and doesn't hide settings in a comment" with scenarios {
+  bands = "width 30\nheight 5\n# Side by side.\rcolumns 2\ntide\n  |\{time} \{height:5.2}\n"
+  with_tool(() => {
+    expect run_quay(card_layout, july_tides, quay.replace("\n", "\r"))
+      == refused("quay.harbor:1: a CR isn't followed by an LF")
+    expect run_layout(bands, july_tides) == refused("l.bands:3: a CR isn't followed by an LF")
+  })
+}
+
+test "CR LF, quoted commas and doubled quotes work" with scenarios {
+  bands = `
+    # A card.
+    width 30
+    height 3
+    tide
+      |{time} {height:5.2} {tide.moon}
+
+    `
+  tides = `
+    date,time,kind,height,moon
+    2027-07-17,04:35,low,0.9,"full, near"
+    2027-07-17,10:47,high,4.5,""""
+    2027-07-17,17:00,low,0.8,""""
+
+    `
+  files = [bands, tides, quay].map(text => text.replace("\n", "\r\n"))
+  with_tool(() => {
+    expect run_quay(files[0], files[1], files[2]) == page_of([
+      `05:15  0.80 full, near        `,
+      `12:22  3.83 "                 `,
+      `17:40  0.70 "                 `,
+    ])
+  })
+}
