@@ -23,6 +23,7 @@
 9. Without `--harbor`, `--from` and `--to`, every tide is printed as I supplied it.
 10. A tide's `previous` and `next` are its neighbors in the booklet's time order, whatever order I
     supplied the rows in.
+11. No line of my files is lost without a word inside another line's cell or comment.
 
 ## Other rules
 - Each page takes as many days as fit beside the heading and footnotes that those days bring, and
@@ -33,7 +34,8 @@
 - A month's heading stays in the column of its first day, and its footing in that of its last.
 - A date with no tides isn't printed, and a gap in the predictions isn't reported. Highs and lows
   needn't alternate. A file with no tides at all is refused.
-- A CR alone in a quoted cell counts as a line break, so it's refused.
+- A CR alone in a quoted cell counts as a line break, so it's refused. Apart from LF and CR, nothing
+  counts as one in any file, not even U+2028 or a form feed.
 - Two tides at one moment, as supplied or as moved, are refused with both line numbers, even if their
   rows agree. Nothing is merged or dropped.
 - If a tide follows one whose new date is later, the predictions are refused, since a day would have

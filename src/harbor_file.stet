@@ -4,6 +4,7 @@ import ./harbor { Harbor, Ratio }
 import ./mistake { Problem }
 import ./number { Number }
 import ./predictions { parse_offset, parse_signed_clock }
+import ./text_file
 
 const time_wanted = "a sign and HH:MM, under 24 hours, such as +00:35"
 const ratio_wanted = "a number above zero, with at most 12 digits and 6 decimals"
@@ -22,7 +23,7 @@ table Setting | title: Str   | wanted: Str {
 
 pub fn read(text: Str) -> Harbor {
   var harbor = Harbor {}, given = List<Setting>()
-  for at, line in text.lines() {
+  for at, line in text_file.lines(text) {
     words = line.cut('#').0.words().list()
     if words.is_empty() { continue }
     {

@@ -4,6 +4,7 @@ import ./formula
 import ./mistake { Mistake, Problem }
 import ./paging { Start }
 import ./parser { Parser }
+import ./text_file
 import ./typeset { Measure, is_as_wide }
 
 pub type Layout {
@@ -58,7 +59,7 @@ pub data Given {
 }
 
 pub fn read(text: Str, given: Given = Given {}) -> Layout {
-  var reader = Reader { lines: text.lines(), parser: Parser(given.extra_columns) }
+  var reader = Reader { lines: text_file.lines(text), parser: Parser(given.extra_columns) }
   for (name, value) in given.texts {
     reader.parser.define(name, formula.of_text(value)) catch problem {
       fail Mistake { line: none, message: "in --set, {problem.message}" }
