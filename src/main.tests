@@ -737,3 +737,46 @@ test "CR LF, quoted commas and doubled quotes work" with scenarios {
     ])
   })
 }
+
+test "a total that chooses a tide answers for that tide, even with nothing" with scenarios {
+  bands = `
+    width 30
+    height 7
+    let rise = height - previous(height)
+    column heading
+      |Before: {column.first(previous(time)) otherwise "none"}
+    tide
+      |{day} {time} {height:.1}
+    day footing
+      |Top {day.highest(time)} rose [{day.highest(rise)}]
+      |Bottom {day.lowest(time)} until [{day.lowest(next(time))}]
+      |[{day.first(if low then time)}] [{day.first(time where low)}] [{day.max(rise)}]
+    column footing
+      |Next: {column.last(next(time)) otherwise "none"}
+    `
+  tides = """
+    date,time,kind,height
+    2027-01-30,04:05,high,6.2
+    2027-01-30,10:30,low,0.1
+    2027-01-31,05:00,high,5.9
+    2027-01-31,11:20,low,0.3
+    """
+  with_tool(() => {
+    expect run_layout(bands, tides) == page_of([
+      "Before: none                  ",
+      "30 04:05 6.2                  ",
+      "30 10:30 0.1                  ",
+      "Top 04:05 rose []             ",
+      "Bottom 10:30 until [05:00]    ",
+      "[] [10:30] [-6.1]             ",
+      "Next: 05:00                   ",
+      "\u{c}Before: 10:30                 ",
+      "31 05:00 5.9                  ",
+      "31 11:20 0.3                  ",
+      "Top 05:00 rose [5.8]          ",
+      "Bottom 11:20 until []         ",
+      "[] [11:20] [5.8]              ",
+      "Next: none                    ",
+    ])
+  })
+}
