@@ -24,6 +24,7 @@
 10. A tide's `previous` and `next` are its neighbors in the booklet's time order, whatever order I
     supplied the rows in.
 11. No line of my files is lost without a word inside another line's cell or comment.
+12. Which tide `first`, `last`, `highest` or `lowest` is about never depends on what I ask of it.
 
 ## Other rules
 - Each page takes as many days as fit beside the heading and footnotes that those days bring, and
@@ -55,6 +56,8 @@
   has no range even if a spare day was supplied.
 - By rule 4, a page's heading, footing and footnotes can't print a value of `previous` or `next`, or
   test one alone. They can compare it with a value of the tide or its day, as they can a month's total.
+- A total's X is worked out for every tide that passes its `where`. So a number that's too large, or a
+  value that's too wide, is refused even for a tide that `first` or `highest` doesn't choose.
 - Numbers are exact to 6 decimals. Products, quotients, means and printed numbers are rounded to the
   nearest, with halves away from zero. A number beyond about 9 trillion is refused.
 - Every line is padded with spaces to the page's width. Width that the columns can't share equally

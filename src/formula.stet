@@ -116,6 +116,9 @@ pub type Summary =
   | lowest
   | list
 
+// These give their subject for one tide, which is chosen whatever that subject is.
+pub fn Summary.chooses_a_tide(self) -> Bool { self is :first | :last | :highest | :lowest }
+
 // A total such as `month.max(height where low)`. Its parts are worked out for each of the group's
 // tides, and may depend on nothing else, so its value can be kept by `id` and the group's span.
 pub data Total {
