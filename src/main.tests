@@ -780,3 +780,38 @@ test "a total that chooses a tide answers for that tide, even with nothing" with
     ])
   })
 }
+
+test "`every` leaves out a test that's nothing, but not a comparison with nothing" with scenarios {
+  bands = `
+    width 20
+    height 8
+    let rise = height - previous(height)
+    let a = if day.every(if high then height > 3) then "yes" else "no"
+    let b = if day.every(previous(height > -1)) then "yes" else "no"
+    let c = if day.every(rise > -9) then "yes" else "no"
+    tide
+      |{day} {time} {height:.1}
+    day footing
+      |{a} {b} {c}
+    `
+  tides = """
+    date,time,kind,height
+    2027-01-29,04:05,high,4.2
+    2027-01-29,10:30,low,0.1
+    2027-01-30,05:00,high,2.9
+    2027-01-30,11:20,low,0.3
+    2027-01-31,12:05,low,0.4
+    """
+  with_tool(() => {
+    expect run_layout(bands, tides) == page_of([
+      "29 04:05 4.2        ",
+      "29 10:30 0.1        ",
+      "yes yes no          ",
+      "30 05:00 2.9        ",
+      "30 11:20 0.3        ",
+      "no yes yes          ",
+      "31 12:05 0.4        ",
+      "yes yes yes         ",
+    ])
+  })
+}
