@@ -1,6 +1,6 @@
 // Tries totals on generated tides, for some of which the subject is nothing.
 import ./evaluate { Evaluator, Spot }
-import ./formula { Value }
+import ./formula { Summary, Value }
 import ./parser { Parser }
 import ./predictions
 import ./timetable { Timetable }
@@ -53,5 +53,15 @@ test "which tide a total is about doesn't depend on what's asked of it" (samples
       expected = ranked.first().map(tide => evaluated(subject, samples, tide)) else :nothing
       expect total(summary, subject, samples) == expected
     }
+  }
+}
+
+test "any other total leaves out a value that's nothing, as a `where` would" (samples: Samples) {
+  with_values = samples.map(s => Sample { ..s, passes: s.passes and s.value is not none })
+  for summary in Summary.all {
+    if summary is :first | :last | :highest | :lowest { continue }
+    subject = if summary is :count | :any | :every { "minute > 4" } else { "minute" }
+    expect total(summary.name, "if high then {subject}", samples)
+      == total(summary.name, subject, with_values)
   }
 }
