@@ -273,12 +273,7 @@ fn Evaluator.total(edit self, total: Total, tides: Span) -> Value {
   for tide in tides.start..tides.end {
     if not @holds(total.filter, Spot { tide }) { continue }
     value = @value(total.subject, Spot { tide })
-
-    // `every` has to see a test that's nothing, since that doesn't hold.
-    if value is :nothing and total.summary != :every and not total.summary.chooses_a_tide() {
-      continue
-    }
-
+    if value is :nothing and not total.summary.chooses_a_tide() { continue }
     readings.push(Reading { height: @timetable.tides[tide].height, value })
   }
 

@@ -191,9 +191,9 @@ test "a total of no tides" {
   expect outcome("day.every(low where height > 9) and not day.any(low where height > 9)") == "true"
 }
 
-test "a total passes over nothing, but `every` takes it as a test that fails" {
+test "a total passes over nothing" {
   expect outcome("day.mean(if high then height)") == "4.375"
-  expect outcome("day.every(if high then high)") == "false"
+  expect outcome("day.every(if high then high)") == "true"
 }
 
 test "a total inside another is taken for each tide's own day or month" {
