@@ -25,6 +25,7 @@
     supplied the rows in.
 11. No line of my files is lost without a word inside another line's cell or comment.
 12. Which tide `first`, `last`, `highest` or `lowest` is about never depends on what I ask of it.
+13. A `let` gives the same answer as its formula written out in its place.
 
 ## Other rules
 - Each page takes as many days as fit beside the heading and footnotes that those days bring, and
@@ -52,7 +53,9 @@
 - A harbor's settings are in lower case, and a zone's name has IANA's own capitals.
 - A `let` named `clock`, `offset`, `previous` or `next` hides that word only from the lines below it,
   so `let offset = offset * 60` and `let next = next(time)` work.
-- A tide outside `--from` and `--to` is no tide's `previous` or `next`, so the booklet's first tide
+- One more `let` adds about one line's work for each tide, however often and wherever it's used. It's
+  worked out only where it's needed, so it can't be refused for a tide that never asks for it.
+ tide's `previous` or `next`, so the booklet's first tide
   has no range even if a spare day was supplied.
 - By rule 4, a page's heading, footing and footnotes can't print a value of `previous` or `next`, or
   test one alone. They can compare it with a value of the tide or its day, as they can a month's total.

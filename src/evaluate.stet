@@ -1,7 +1,7 @@
 // Works out a formula's value at one spot in the booklet.
 import time
 import ./band { Footnote }
-import ./formula { Field, Formula, Group, Operator, Side, Total, Value }
+import ./formula { Definition, Field, Formula, Group, Operator, Side, Total, Value }
 import ./mistake { Problem }
 import ./number { Number }
 import ./paging { Place }
@@ -31,14 +31,21 @@ pub type Pass = measuring | printing
 
 // Each total's latest value is kept by its id. Without that, a tide band that looks at its whole
 // month or booklet would go through all of it again for each tide.
+//
+// A `let`'s values are kept too, or each one that used the last twice would double the work. Totals
+// and neighbors ask for tides in any order, so the latest value is enough only for a `let` that
+// depends on its spot, which they can't use.
 pub type Evaluator {
   timetable: read Timetable,
   footnotes: [Footnote],
   pub readonly pass: Pass,
   latest: Map<Int, KnownTotal> = Map(),
+  lets_by_tide: Map<Int, List<Value?>> = Map(),
+  lets_at_spot: Map<Int, KnownLet> = Map(),
 }
 
 data KnownTotal { tides: Span, value: Value }
+data KnownLet { spot: Spot, value: Value }
 
 pub fn Evaluator.new(
   timetable: Timetable,
@@ -79,7 +86,37 @@ pub fn Evaluator.value(edit self, formula: Formula, spot: Spot) -> Value {
       }
     }
     :joined(parts) => :text(parts.map(part => @value(part, spot).plain_text()).join(""))
+    :defined(definition) => match definition.extent {
+      :spot => @let_at_spot(definition, spot)
+      :tide => @let_for_tide(definition, spot.tide)
+      // A group's tides share its first tide's value, which may be a long list.
+      :day => @let_for_tide(definition, @timetable.day_of(spot.tide).start)
+      :month => @let_for_tide(definition, @timetable.month_of(spot.tide).start)
+      :booklet => @let_for_tide(definition, 0)
+    }
   }
+}
+
+fn Evaluator.let_for_tide(edit self, definition: Definition, tide: Size) -> Value {
+  if @lets_by_tide.get(definition.id) is some(values)
+      and tide < values.size
+      and values[tide] is some(known) {
+    return known
+  }
+
+  value = @value(definition.formula, Spot { tide })
+  edit kept = @lets_by_tide.get_or_insert(definition.id, [])
+  kept.grow_to(tide + 1, none)
+  kept[tide] = value
+  value
+}
+
+fn Evaluator.let_at_spot(edit self, definition: Definition, spot: Spot) -> Value {
+  if @lets_at_spot.get(definition.id) is some(known) and known.spot == spot { return known.value }
+
+  value = @value(definition.formula, spot)
+  @lets_at_spot[definition.id] = KnownLet { spot, value }
+  value
 }
 
 fn Evaluator.excusing(self, work: fn() -> Value fails Problem) -> Value {

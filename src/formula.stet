@@ -133,6 +133,13 @@ pub data Total {
 // Which of a tide's two neighbors in the booklet is meant.
 pub type Side = previous | next
 
+// The widest run of tides for which a formula has one value. One that depends on a page, a column
+// or a carried heading has it for just one spot. These go from narrow to wide.
+pub type Extent = spot | tide | day | month | booklet
+
+// A `let`'s formula. Its values are kept by `id`, so that its uses don't each work it out again.
+pub data Definition { id: Int, extent: Extent, formula: Formula }
+
 pub type Node =
   | constant(Value)
   | field(Field)
@@ -144,6 +151,7 @@ pub type Node =
   | neighbor(Side, Formula)
   | formatted(Formula, Format)
   | joined(List<Formula>)
+  | defined(Definition)
 
 // Each need is kept with the name that brought it in, for messages.
 pub type Needs = Map<Need, Text>
@@ -206,9 +214,28 @@ fn topic_of(node: Node, parts: [Formula]) -> Topic {
 
 pub fn too_deep() -> Problem { Problem { message: "this is nested too deeply" } }
 
-// Returns the same formula, which messages will know by this name.
-pub fn Formula.called(self, name: Str) -> Formula {
-  Formula { ..self, needs: Map.of(@needs.keys(), need => (need, Text(name))) }
+// Returns a formula with the same value and depth, which messages will know by this name.
+pub fn Formula.called(self, name: Str, id: Int) -> Formula {
+  needs = Map.of(@needs.keys(), need => (need, Text(name)))
+
+  // A lone value has no work to save. Nor has another `let`'s name, and a chain of those has no
+  // limit that would keep it inside the stack.
+  if @depth == 0 or @node is :defined(_) { return Formula { ..self, needs } }
+
+  definition = Definition { id, extent: @extent(), formula: self }
+  Formula { ..self, node: Frozen.of(:defined(definition)), needs }
+}
+
+fn Formula.extent(self) -> Extent {
+  @needs.keys().map(extent_of).min_by(extent => Int(extent)) else :booklet
+}
+
+table extent_of(need: Need) -> Extent {
+  :column or :page or :carrying => :spot
+  :tide or :footnotes           => :tide
+  :day                          => :day
+  :month                        => :month
+  :elsewhere or :wider_test     => :booklet
 }
 
 pub fn Formula.must_be(self, wanted: Type, user: Str) {

@@ -84,7 +84,7 @@ pub fn Parser.define(edit self, name: Str, value: Formula) {
     fail Problem { message: "the name `{name}` is already taken" }
   }
 
-  @names[name] = value.called(name)
+  @names[name] = value.called(name, id: @names.size)
 }
 
 pub fn Parser.formula(edit self) -> Formula {
