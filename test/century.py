@@ -84,6 +84,27 @@ assert [line.strip() for line in neighbors.stdout.splitlines() if line.strip()] 
     for before, time, after in zip([""] + times, times, times[1:] + [""])
 ]
 
+# The past week's highest tide, and its square root, from `let`s that each use the last twice.
+lets = ["top0 = height"]
+lets += [f"top{n + 1} = if previous(top{n}) > height then previous(top{n}) else height" for n in range(28)]
+lets += ["s0 = top28"] + [f"s{n + 1} = (s{n} + top28 / s{n}) / 2" for n in range(20)]
+chained = run("".join(f"let {line}\n" for line in lets) + """width 20
+height 40
+page heading
+|{page.count(height == top28)}
+tide
+|{top28 * 100} {s20 * s20 * 100:.0}{marks}
+footnote "*" when height == top28
+|highest
+""")
+levels = [heights[time] for time in times]
+weekly = [max(levels[max(at - 28, 0):at + 1]) for at in range(len(levels))]
+assert re.findall(r"\d+ \d+\*?", chained.stdout) == [
+    f"{top} {top}{'*' if level == top else ''}" for level, top in zip(levels, weekly)
+]
+for page in chained.stdout.split("\f"):
+    assert int(page.split()[0]) == len(re.findall(r"\d\*", page))
+
 # A total that can't be worked out mustn't be tried again for each tide. These fail in each way
 # that a formula can, late in the century, and in each place that decides how tall a page is.
 for total, message in [
