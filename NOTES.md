@@ -1,11 +1,7 @@
 # Notes
 
 ## Open questions
-- **May a page's heading or footnotes print a range, as in `page.max(height - previous(height))`?**
-  It's refused for now. The range of a page's first tide is made from a tide on the page before,
-  and rule 4 keeps such values out, as it does `page.max(height - month.mean(height))`. A page may
-  still test its tides' ranges, and a column's bands may print them. If a range counts as its tide's
-  own, it could be allowed, but then `page.first(height - rise)` would print another page's height.
+None.
 
 ## Rules that must always hold
 1. Every tide that I supplied, and whose new date is within my dates, is printed exactly once, under
@@ -55,10 +51,11 @@
   so `let offset = offset * 60` and `let next = next(time)` work.
 - One more `let` adds about one line's work for each tide, however often and wherever it's used. It's
   worked out only where it's needed, so it can't be refused for a tide that never asks for it.
- tide's `previous` or `next`, so the booklet's first tide
+- A tide outside `--from` and `--to` is no tide's `previous` or `next`, so the booklet's first tide
   has no range even if a spare day was supplied.
 - By rule 4, a page's heading, footing and footnotes can't print a value of `previous` or `next`, or
   test one alone. They can compare it with a value of the tide or its day, as they can a month's total.
+  So `page.max(height - previous(height))` is refused there, and belongs in a column's footing.
 - A total's X is worked out for every tide that passes its `where`. So a number that's too large, or a
   value that's too wide, is refused even for a tide that `first` or `highest` doesn't choose.
 - Numbers are exact to 6 decimals. Products, quotients, means and printed numbers are rounded to the
