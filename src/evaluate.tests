@@ -142,6 +142,22 @@ test "a total that was kept for other tides isn't used" (pages: List<(SampleDay,
   }
 }
 
+test "a `let` that was kept for another try at the same tide isn't used" (
+  tries: List<(SampleDay, SampleDay, Bool)>,
+) {
+  timetable = Timetable(predictions.read(sample).tides)
+  source = `"{page.count()} {column.count()} {if continued then 1}"`
+  var reader = Parser(), evaluator = Evaluator(timetable, [])
+  reader.begin(source)
+  named = reader.formula().called("counts", id: 0)
+  for (page_end, column_end, is_carried) in tries {
+    page = Place { number: 1, days: Span { start: 0, end: page_end + 1 } }
+    column = Place { number: 1, days: Span { start: 0, end: column_end + 1 } }
+    spot = Spot { tide: 0, page, column, is_carried }
+    expect evaluator.value(named, spot) == evaluated(source, timetable, spot)
+  }
+}
+
 test "a total covers its whole group, and no more" {
   expect Group.all.map(group => outcome("{group.name}.count()")) == ["3", "4", "3", "4", "6"]
 }
