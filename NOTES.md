@@ -1,65 +1,48 @@
 # Notes
 
-## Open questions
-None.
-
 ## Rules that must always hold
 1. Every tide that I supplied, and whose new date is within my dates, is printed exactly once, under
    that date, however many fall on its day. No other tide is printed.
-2. Tides are printed in time order, whatever order I supplied them in.
+2. Tides are printed in time order, whatever order I supplied them in, and a tide's `previous` and
+   `next` are its neighbors in that order.
 3. A day is never split between columns or pages.
 4. A page's heading and footnotes describe only the tides on that page, and every mark on a page has
    its footnote there.
-5. A total covers its whole group, even the part that's printed later or on another page. A tide
-   outside my dates is in no group.
-6. Every page has exactly the width and height that I asked for, and nothing is cut off to fit.
-7. If anything is wrong, I'm told where, and get no pages at all.
-8. A printed tide's moment is exactly its supplied moment plus its kind's time difference, whatever
-   the zone.
-9. Without `--harbor`, `--from` and `--to`, every tide is printed as I supplied it.
-10. A tide's `previous` and `next` are its neighbors in the booklet's time order, whatever order I
-    supplied the rows in.
-11. No line of my files is lost without a word inside another line's cell or comment.
-12. Which tide `first`, `last`, `highest` or `lowest` is about never depends on what I ask of it.
-13. A `let` gives the same answer as its formula written out in its place.
+5. A total covers its whole group, even the part that's printed later or on another page.
+6. A tide outside my dates is in no group and is no tide's neighbor, but its row is moved and checked
+   like any other.
+7. Every page has exactly the width and height that I asked for, and nothing is cut off to fit.
+8. If anything is wrong, I'm told where, and get no pages at all.
+9. A printed tide's moment is exactly its supplied moment plus its kind's time difference, if it has
+   one, whatever the zone.
+10. No line of my files is lost without a word inside another line's cell or comment.
+11. Which tide `first`, `last`, `highest` or `lowest` is about never depends on what I ask of it.
+12. A `let` gives the same answer as its formula written out in its place.
 
 ## Other rules
-- Each page takes as many days as fit beside the heading and footnotes that those days bring, and
-  fills its columns from left to right. The last page's columns aren't balanced.
-- A day that's too tall for a column of the page that it would open refuses the whole booklet, with
-  its date. No earlier page is left short to make it fit.
-- The `tide` band only has to print something, which needn't show which tide it is.
-- A month's heading stays in the column of its first day, and its footing in that of its last.
+### The files and the command line
 - A date with no tides isn't printed, and a gap in the predictions isn't reported. Highs and lows
   needn't alternate. A file with no tides at all is refused.
+- The refusal of two tides at one moment gives both line numbers, and comes even if their rows agree.
+- A supplied time that has seconds is refused.
+- A column of the predictions that has no name is ignored. A layout can read only those whose names
+  are ASCII letters, digits and underscores.
 - A CR alone in a quoted cell counts as a line break, so it's refused. Apart from LF and CR, nothing
   counts as one in any file, not even U+2028 or a form feed.
-- Two tides at one moment, as supplied or as moved, are refused with both line numbers, even if their
-  rows agree. Nothing is merged or dropped.
-- If a tide follows one whose new date is later, the predictions are refused, since a day would have
-  to be split. UTC offsets can do that, and so can a zone whose clocks go back over midnight.
-- A time that has seconds is refused, whether it's supplied so or a zone's old local mean time gives
-  it them.
-- Every row is moved and checked, even if it's outside `--from` and `--to`. So a spare day's tide is
-  refused too if it would get seconds, a year outside the calendar or too large a height.
-- If `--harbor`, `--from` or `--to` is given twice, the last one counts.
 - Only a tide's new date has to be in the years 0000 to 9999, and not its date in UTC.
 - A harbor's ratios and additions are written as heights are. A height is too large if it's so either
   after the ratio or after the addition.
 - A harbor's settings are in lower case, and a zone's name has IANA's own capitals.
-- A `let` named `clock`, `offset`, `previous` or `next` hides that word only from the lines below it,
-  so `let offset = offset * 60` and `let next = next(time)` work.
-- One more `let` adds about one line's work for each tide, however often and wherever it's used. It's
-  worked out only where it's needed, so it can't be refused for a tide that never asks for it.
-- A tide outside `--from` and `--to` is no tide's `previous` or `next`, so the booklet's first tide
-  has no range even if a spare day was supplied.
-- By rule 4, a page's heading, footing and footnotes can't print a value of `previous` or `next`, or
-  test one alone. They can compare it with a value of the tide or its day, as they can a month's total.
-  So `page.max(height - previous(height))` is refused there, and belongs in a column's footing.
-- A total's X is worked out for every tide that passes its `where`. So a number that's too large, or a
-  value that's too wide, is refused even for a tide that `first` or `highest` doesn't choose.
-- Numbers are exact to 6 decimals. Products, quotients, means and printed numbers are rounded to the
-  nearest, with halves away from zero. A number beyond about 9 trillion is refused.
+- If `--harbor`, `--from` or `--to` is given twice, the last one counts.
+
+### Pages
+- Each page takes as many days as fit beside the heading and footnotes that those days bring, and
+  fills its columns from left to right. The last page's columns aren't balanced.
+- A day that's too tall for a column of the page that it would open refuses the whole booklet, with
+  its date. No earlier page is left short to make it fit.
+- A month's heading stays in the column of its first day, and its footing in that of its last.
+- The `tide` band only has to print something, which needn't show which tide it is.
+- Footnotes, and a tide's marks, come in the layout's order. No two footnotes may have the same mark.
 - Every line is padded with spaces to the page's width. Width that the columns can't share equally
   is left at the right. Widths count a terminal's cells, so an accent is free and a CJK character
   takes two. A line is refused if its width would change because the parts of an emoji meet, or are
@@ -67,8 +50,15 @@ None.
 - A tab, a line break or another control character is refused wherever it would be printed.
 - A wrapped line has one space between its words, whatever the layout or a field put there. A word
   that's wider than the line is refused.
-- A column of the predictions that has no name is ignored. A layout can read only those whose names
-  are ASCII letters, digits and underscores.
-- Footnotes, and a tide's marks, come in the layout's order. No two footnotes may have the same mark.
 - The names of months and weekdays are in English.
+
+### Formulas
+- Numbers are exact to 6 decimals. Products, quotients, means and printed numbers are rounded to the
+  nearest, with halves away from zero. A number beyond about 9 trillion is refused.
+- A total's X is worked out for every tide that passes its `where`. So a number that's too large, or a
+  value that's too wide, is refused even for a tide that `first` or `highest` doesn't choose.
+- A `let` named `clock`, `offset`, `previous` or `next` hides that word only from the lines below it,
+  so `let offset = offset * 60` and `let next = next(time)` work.
+- One more `let` adds about one line's work for each tide, however often and wherever it's used. It's
+  worked out only where it's needed, so it can't be refused for a tide that never asks for it.
 - A layout's formulas and `if` lines can be nested at most 500 deep.
