@@ -1,10 +1,10 @@
-import ./predictions
+import ./helpers { tides_from }
 
 // Each tide is written as in "01-30 04:05 H 4.2", and is in 2027.
 fn printed(source: Str, tides: [Str]) -> Text {
-  rows = tides.map(tide => "2027-{tide.replace(" ", ",")}\n").join("")
+  rows = tides.map(tide => "2027-{tide}")
   {
-    timetable = Timetable(predictions.read("date,time,kind,height\n{rows}").tides)
+    timetable = Timetable(tides_from(rows))
     typeset(layout.read(source), timetable).text
   } catch e {
     e.in_file("layout")

@@ -1,5 +1,5 @@
 import ./formula { Summary }
-import ./parser { Parser }
+import ./helpers { evaluated, parsed, tides_from }
 import ./predictions
 
 const sample = """
@@ -27,14 +27,6 @@ fn outcome(source: Str) -> Text {
   }
 }
 
-fn evaluated(source: Str, timetable: Timetable, spot: Spot) -> Value {
-  var reader = Parser(), evaluator = Evaluator(timetable, [])
-  reader.begin(source)
-  parsed = reader.formula()
-  reader.finish()
-  evaluator.value(parsed, spot)
-}
-
 test "every field" {
   expect Field.all.map(field => outcome(field.name)).join(" ")
     == "04:05 4 5 nothing nothing 4.25 high true false 2027-01-30 30 Saturday January 1 2027 2 7  false true"
@@ -48,8 +40,7 @@ test "`offset` is in hours, and a row's own offset gives no `clock`" {
     ("+10:00", "10"),
     ("-00:40", "-0.666667"),
   )
-  timetable =
-    Timetable(predictions.read("date,time,kind,height\n2027-01-30,04:05{suffix},H,4").tides)
+  timetable = Timetable(tides_from(["2027-01-30 04:05{suffix} H 4"]))
   expect evaluated("offset", timetable, Spot { tide: 0 }).plain_text() == hours
   expect evaluated("clock", timetable, Spot { tide: 0 }) == :nothing
 }
@@ -131,9 +122,8 @@ type SampleDay = Int where 0 <= it <= 2
 // Pages are tried with one start and many ends, and columns with one end and many starts.
 test "a total that was kept for other tides isn't used" (pages: List<(SampleDay, SampleDay)>) {
   timetable = Timetable(predictions.read(sample).tides)
-  var reader = Parser(), evaluator = Evaluator(timetable, [])
-  reader.begin(`"{page.count()} {page.count(height == day.max(height))}"`)
-  counts = reader.formula()
+  var evaluator = Evaluator(timetable, [])
+  counts = parsed(`"{page.count()} {page.count(height == day.max(height))}"`)
   for (a, b) in pages {
     days = Span { start: min(a, b), end: max(a, b) + 1 }
     tides = [3, 1, 2][days.start..days.end].sum()
@@ -147,9 +137,8 @@ test "a `let` that was kept for another try at the same tide isn't used" (
 ) {
   timetable = Timetable(predictions.read(sample).tides)
   source = `"{page.count()} {column.count()} {if continued then 1}"`
-  var reader = Parser(), evaluator = Evaluator(timetable, [])
-  reader.begin(source)
-  named = reader.formula().called("counts", id: 0)
+  var evaluator = Evaluator(timetable, [])
+  named = parsed(source).called("counts", id: 0)
   for (page_end, column_end, is_carried) in tries {
     page = Place { number: 1, days: Span { start: 0, end: page_end + 1 } }
     column = Place { number: 1, days: Span { start: 0, end: column_end + 1 } }

@@ -1,14 +1,9 @@
 import tzdata
-import ./predictions
+import ./helpers { tides_from }
 
-// Each row is written as in "2027-01-30 04:05 H 4.2". A tide is shown in much the same way, with
-// its offset in minutes.
+// Shows the harbor's tide for each row, with its offset in minutes: "2027-01-30 04:05 (60) 4.2".
 fn shown(harbor: Harbor, rows: [Str]) -> Text {
-  text = rows.map(row => "{row.replace(" ", ",")}\n").join("")
-  tides = harbor.tides(predictions.read("date,time,kind,height\n{text}").tides) catch e {
-    return e.in_file("in")
-  }
-
+  tides = harbor.tides(tides_from(rows)) catch e { return e.in_file("in") }
   tides.map(describe).join("; ")
 }
 

@@ -1,9 +1,5 @@
 import ./harbor { Difference }
-
-fn refusal(text: Str) -> Text {
-  _ = read(text) catch e { return e.in_file("in") }
-  "accepted"
-}
+import ./helpers { refusal }
 
 const every_setting: [Str; 8] = [
   "low add -0.1", "high time +00:35", "supplied -05:00", "low ratio 1.000001", "high add +2",
@@ -30,13 +26,13 @@ test "blank lines, indenting and comments are allowed" {
 
 test "a setting can't be repeated, even with the same value" {
   again = each(every_setting)
-  expect refusal("{every_setting.join("\n")}\n\n{again}")
+  expect refusal(read, "{every_setting.join("\n")}\n\n{again}")
     == "in:10: `{again.cut_last(' ').0}` is given twice"
 }
 
 test "an unknown setting is refused" {
   line = each("high", "High time +00:35", "high times +00:35", "time +00:35", "suppliedZ", "é")
-  expect refusal("# A quay\n{line}").starts_with("in:2: `{line}` isn't a setting. There are ")
+  expect refusal(read, "# A quay\n{line}").starts_with("in:2: `{line}` isn't a setting. There are ")
 }
 
 test "a wrong time is refused" {
@@ -53,13 +49,13 @@ test "a wrong time is refused" {
     "+00:35 x",
     "é0:35",
   )
-  expect refusal("{kind} time {bad}")
+  expect refusal(read, "{kind} time {bad}")
     == "in:1: `{kind} time` is `{bad}`, but should be {time_wanted}"
 }
 
 test "a wrong offset is refused" {
   bad = each("", "z", "UTC", "05:00", "+24:00", "-0500", "Z Z")
-  expect refusal("supplied {bad}")
+  expect refusal(read, "supplied {bad}")
     == "in:1: `supplied` is `{bad}`, but should be a UTC offset such as Z or -05:00"
 }
 
@@ -75,19 +71,20 @@ test "an unknown zone is refused" {
     "../UTC",
     "localtime",
   )
-  expect refusal("zone {bad}")
+  expect refusal(read, "zone {bad}")
     == "in:1: `zone` is `{bad}`, but should be an IANA time zone such as Europe/London"
 }
 
 test "a wrong number is refused" {
   setting = each("high ratio", "low ratio", "high add", "low add")
   bad = each("", "1m", "1 2", "0,85", "0.1234567", "99999999999999")
-  expect refusal("{setting} {bad}")
+  expect refusal(read, "{setting} {bad}")
     .starts_with("in:1: `{setting}` is `{bad}`, but should be a number")
 }
 
 test "a ratio is above zero" {
   kind = each("high", "low")
-  expect refusal("{kind} ratio 0.000001") == "accepted"
-  expect refusal("{kind} ratio {each("0", "-0", "-0.85")}").ends_with("should be {ratio_wanted}")
+  expect refusal(read, "{kind} ratio 0.000001") == "accepted"
+  expect refusal(read, "{kind} ratio {each("0", "-0", "-0.85")}")
+    .ends_with("should be {ratio_wanted}")
 }

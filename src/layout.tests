@@ -1,16 +1,13 @@
-import ./evaluate { Evaluator, Spot }
+import ./evaluate { Spot }
 import ./formula { Field, Summary }
 import ./harbor_file
-import ./predictions
+import ./helpers { evaluated, refusal, tides_from }
 import ./timetable { Timetable }
 
-fn refusal(text: Str) -> Text {
-  _ = read(text) catch e { return e.in_file("in") }
-  "accepted"
-}
-
 // The lines come first, so that their numbers start from 1.
-fn refusal_of(lines: [Str]) -> Text { refusal("{lines.join("\n")}\nwidth 20\nheight 9\ntide\n|x") }
+fn refusal_of(lines: [Str]) -> Text {
+  refusal(read, "{lines.join("\n")}\nwidth 20\nheight 9\ntide\n|x")
+}
 
 // Returns the line that begins a band.
 fn opening(band: Band) -> Text {
@@ -29,9 +26,9 @@ test "settings, with comments and blank lines" {
 }
 
 test "wrong settings are refused" {
-  expect refusal("height 9\ntide") == "in: the layout doesn't give the page's `width`"
-  expect refusal("width 9\ntide") == "in: the layout doesn't give the page's `height`"
-  expect refusal("width 9\nheight 9") == "in: the layout doesn't give a `tide` band"
+  expect refusal(read, "height 9\ntide") == "in: the layout doesn't give the page's `width`"
+  expect refusal(read, "width 9\ntide") == "in: the layout doesn't give the page's `height`"
+  expect refusal(read, "width 9\nheight 9") == "in: the layout doesn't give a `tide` band"
   expect refusal_of(["columns 0"]) == "in:1: expected a whole number from 1 to 10000, but found `0`"
   expect refusal_of(["columns 2 3"]) == "in:1: expected the end of the line, but found `3`"
   expect refusal_of(["columns 7"]) == "accepted"
@@ -78,11 +75,12 @@ test "`previous` and `next` need a single tide, whatever is inside them" {
 
 test "an `if` is closed by its `end`" {
   expect refusal_of(["day heading", "if day == 1", "else if day == 2", "else", "end"]) == "accepted"
-  expect refusal("tide\nif high\nif low\nend\n|x") == "in:2: this `if` has no `end`"
-  expect refusal("tide\nif high\nelse\nelse\nend")
+  expect refusal(read, "tide\nif high\nif low\nend\n|x") == "in:2: this `if` has no `end`"
+  expect refusal(read, "tide\nif high\nelse\nelse\nend")
     == "in:4: expected an `end` for the `if` on line 2, but found `else`"
-  expect refusal("tide\nif 1\nend") == "in:2: `if` takes a test, and not a number"
-  expect refusal("tide\n" + "if high\n".repeat(100_000)).ends_with("this is nested too deeply")
+  expect refusal(read, "tide\nif 1\nend") == "in:2: `if` takes a test, and not a number"
+  expect refusal(read, "tide\n" + "if high\n".repeat(100_000))
+    .ends_with("this is nested too deeply")
 }
 
 test "a band can't use a value that it has several of" {
@@ -254,12 +252,9 @@ test "a test may choose a page's own values just if a page may use it, and never
 
 // Says whether the formula ever tells two tides of one month apart.
 fn varies_within_a_month(source: Str) -> Bool {
-  rows = "date,time,kind,height\n2027-03-27,04:05Z,high,4\n2027-03-28,10:30Z,low,1"
-  timetable = Timetable(harbor_file.read("zone Europe/London").tides(predictions.read(rows).tides))
-  var reader = Parser(), evaluator = Evaluator(timetable, [])
-  reader.begin(source)
-  parsed = reader.formula()
-  evaluator.value(parsed, Spot { tide: 0 }) != evaluator.value(parsed, Spot { tide: 1 })
+  port = tides_from(["2027-03-27 04:05Z high 4", "2027-03-28 10:30Z low 1"])
+  timetable = Timetable(harbor_file.read("zone Europe/London").tides(port))
+  evaluated(source, timetable, Spot { tide: 0 }) != evaluated(source, timetable, Spot { tide: 1 })
 }
 
 // A comparison that's the same for a whole month can't be about the tides on one of its pages.
@@ -300,7 +295,8 @@ test "a comparison is judged by what it names, and not by what its answer turns 
 test "only a month's heading can ask if it was carried" {
   expect refusal_of(["month heading", "if continued", "end"]) == "accepted"
   band = each(Band.all.filter(other => other != :month_heading))
-  expect refusal("{opening(band)}\nif continued\nend").starts_with("in:2: `continued` depends on")
+  expect refusal(read, "{opening(band)}\nif continued\nend")
+    .starts_with("in:2: `continued` depends on")
 }
 
 test "a wrong footnote is refused" {
@@ -321,7 +317,7 @@ test "a footnote can't depend on its own mark" {
 
 test "the margin and the tides have to fit in a column" {
   expect read("width 9\nheight 9\nday margin 3\ntide across 6").tide_width == 1
-  expect refusal("width 9\nheight 9\nday margin 3\ntide across 7")
+  expect refusal(read, "width 9\nheight 9\nday margin 3\ntide across 7")
     == "in: a column that's 9 wide has no room for a margin of 3 and 7 tides across"
 }
 

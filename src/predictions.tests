@@ -1,11 +1,8 @@
+import ./helpers { refusal }
+
 fn read_row(row: Str) -> Tide { read("date,time,kind,height\n{row}\n").tides[0] }
 
-fn refusal(text: Str) -> Text {
-  _ = read(text) catch e { return e.in_file("in") }
-  "accepted"
-}
-
-fn row_refusal(row: Str) -> Text { refusal("date,time,kind,height\n{row}\n") }
+fn row_refusal(row: Str) -> Text { refusal(read, "date,time,kind,height\n{row}\n") }
 
 test "a row gives a tide" {
   tide = read_row("2028-02-29,04:12,low,-0.25")
@@ -50,8 +47,8 @@ test "other mistakes are refused with their line" {
   expect row_refusal("2027-01-01,04:12,slack,1")
     == "in:2: the kind is `slack`, but should be high or low"
   expect row_refusal("2027-01-01,04:12,H,1\n2027-01-01,10:12,L").starts_with("in:3: ")
-  expect refusal("date,time,height\n") == "in: the first row doesn't name a `kind` column"
-  expect refusal("") == "in: the first row doesn't name a `date` column"
+  expect refusal(read, "date,time,height\n") == "in: the first row doesn't name a `kind` column"
+  expect refusal(read, "") == "in: the first row doesn't name a `date` column"
 }
 
 // A cell as it's written, and as it's read. One that doesn't end on its own line isn't read.
@@ -93,7 +90,7 @@ test "each line is a tide, or the first row that isn't one line is refused" (
   }
 
   if broken is some(first) {
-    expect refusal(text).starts_with("in:{first}: ")
+    expect refusal(read, text).starts_with("in:{first}: ")
   } else {
     expect read(text).tides.map(tide => (tide.line, tide.extras.join(""))) == expected
   }

@@ -1,6 +1,8 @@
+import ./helpers { tides_from }
+
 fn timetable_of(times: [Str], dates: Dates = Dates {}) -> Timetable {
-  rows = times.map(time => "{time.replace(" ", ",")},H,1\n")
-  Timetable(predictions.read("date,time,kind,height\n{rows.join("")}").tides, dates)
+  rows = times.map(time => "{time} H 1")
+  Timetable(tides_from(rows), dates)
 }
 
 fn sizes(spans: [Span]) -> List<Int> { spans.map(span => span.end - span.start) }

@@ -1,7 +1,7 @@
 // Tries totals on generated tides, for some of which the subject is nothing.
-import ./evaluate { Evaluator, Spot }
+import ./evaluate { Spot }
 import ./formula { Summary, Value }
-import ./parser { Parser }
+import ./helpers { evaluated }
 import ./predictions
 import ./timetable { Timetable }
 
@@ -13,7 +13,7 @@ type Digit = Int where 0 <= it <= 9
 data Sample { level: Level, passes: Bool, value: Digit? }
 type Samples = List<Sample> where 1 <= it.size <= 24
 
-fn evaluated(source: Str, samples: [Sample], tide: Size = 0) -> Value {
+fn value_for(source: Str, samples: [Sample], tide: Size = 0) -> Value {
   var text = "date,time,kind,height,passes\n"
   for hour, sample in samples {
     kind = if sample.value is none { "low" } else { "high" }
@@ -21,14 +21,11 @@ fn evaluated(source: Str, samples: [Sample], tide: Size = 0) -> Value {
     text += "2027-01-30,{time},{kind},{sample.level},{sample.passes}\n"
   }
 
-  timetable = Timetable(predictions.read(text).tides)
-  var reader = Parser(["passes"]), evaluator = Evaluator(timetable, [])
-  reader.begin(source)
-  evaluator.value(reader.formula(), Spot { tide })
+  evaluated(source, Timetable(predictions.read(text).tides), Spot { tide }, ["passes"])
 }
 
 fn total(summary: Str, subject: Str, samples: [Sample]) -> Value {
-  evaluated("day.{summary}({subject} where tide.passes == \"true\")", samples)
+  value_for("day.{summary}({subject} where tide.passes == \"true\")", samples)
 }
 
 const subjects: [Str; 7] = [
@@ -50,7 +47,7 @@ test "which tide a total is about doesn't depend on what's asked of it" (samples
     ("lowest", passing.sorted_by(at => (samples[at].level, at))),
   ] {
     for subject in subjects {
-      expected = ranked.first().map(tide => evaluated(subject, samples, tide)) else :nothing
+      expected = ranked.first().map(tide => value_for(subject, samples, tide)) else :nothing
       expect total(summary, subject, samples) == expected
     }
   }
