@@ -23,6 +23,25 @@ fn with_tool(scene: fn()) {
   )
 }
 
+// Writes the texts to l.bands, t.csv and quay.harbor, and runs the command on those files.
+fn run_layout(bands: Str, tides: Str, harbor: Str? = none, options: Str = "") -> CommandResult {
+  write_file("l.bands", bands)
+  write_file("t.csv", tides)
+  var files = "l.bands t.csv"
+  if harbor is some(settings) {
+    write_file("quay.harbor", settings)
+    files += " --harbor quay.harbor"
+  }
+
+  run_command("{files} {options}")
+}
+
+fn page_of(lines: [Str]) -> CommandResult { CommandResult { stdout: "{lines.join("\n")}\n" } }
+
+fn refused(message: Str) -> CommandResult {
+  CommandResult { exit_code: 1, stderr: "tidebands: {message}\n" }
+}
+
 test "the pages are printed" with scenarios {
   with_tool(() => {
     expect run_command("plain.bands tides.csv")
@@ -30,25 +49,16 @@ test "the pages are printed" with scenarios {
   })
 }
 
-fn refused(message: Str) -> CommandResult {
-  CommandResult { exit_code: 1, stderr: "tidebands: {message}\n" }
-}
-
 test "a mistake names its file, exits with 1 and prints no pages" with scenarios {
   with_tool(() => {
-    write_file("twice.csv", "{sample_tides}\n2027-01-31,04:12,high,4.25")
-    expect run_command("plain.bands twice.csv")
-      == refused("twice.csv:4: line 2 has a tide at the same time")
-
-    write_file("typo.bands", "{sample_layout}\nhieght 3")
-    expect run_command("typo.bands tides.csv") == refused(
-      "typo.bands:5: expected a setting, a `let` or the name of a band, but found `hieght`"
-    )
+    expect run_layout(sample_layout, "{sample_tides}\n2027-01-31,04:12,high,4.25")
+      == refused("t.csv:4: line 2 has a tide at the same time")
+    expect run_layout("{sample_layout}\nhieght 3", sample_tides)
+      == refused("l.bands:5: expected a setting, a `let` or the name of a band, but found `hieght`")
 
     // This one is only found on the second page.
-    write_file("late.csv", "{sample_tides}\n2027-02-01,04:12,high,425")
-    expect run_command("plain.bands late.csv") == refused(
-      "plain.bands:4: for the tide at 2027-02-01 04:12, `425.00` is 6 wide, but its field has room for 5"
+    expect run_layout(sample_layout, "{sample_tides}\n2027-02-01,04:12,high,425") == refused(
+      "l.bands:4: for the tide at 2027-02-01 04:12, `425.00` is 6 wide, but its field has room for 5"
     )
   })
 }
@@ -70,7 +80,7 @@ test "a reader that goes away ends the tool with 141" with scenarios {
   })
 }
 
-const shared_layout = `
+const moon_layout = `
   width 16
   height 2
   page heading
@@ -80,16 +90,14 @@ const shared_layout = `
   `
 
 test "a layout can use texts from --set, and the predictions' extra columns" with scenarios {
+  tides = "date,Moon,time,kind,height,\n2027-01-22,full,04:12,H,4,"
   with_tool(() => {
-    write_file("shared.bands", shared_layout)
-    write_file("moon.csv", "date,Moon,time,kind,height,\n2027-01-22,full,04:12,H,4,")
-    expect run_command("shared.bands moon.csv --set harbor=A=\{B}")
+    expect run_layout(moon_layout, tides, options: "--set harbor=A=\{B}")
       == CommandResult { stdout: "A=\{B}           \n04:12 full      \n" }
 
-    expect run_command("shared.bands moon.csv")
-      == refused("shared.bands:4: nothing is named `harbor`")
-    expect run_command("shared.bands tides.csv --set harbor=A")
-      == refused("shared.bands:6: the predictions have no extra column named `moon`")
+    expect run_layout(moon_layout, tides) == refused("l.bands:4: nothing is named `harbor`")
+    expect run_layout(moon_layout, sample_tides, options: "--set harbor=A")
+      == refused("l.bands:6: the predictions have no extra column named `moon`")
     expect run_command("plain.bands tides.csv --set year=1")
       == refused("plain.bands: in --set, the name `year` is already taken")
     expect run_command("plain.bands tides.csv --set harbor").exit_code == 2
@@ -97,15 +105,12 @@ test "a layout can use texts from --set, and the predictions' extra columns" wit
 }
 
 test "a line break or a form feed in a cell can't spoil a page" with scenarios {
+  start = "date,time,kind,height,moon\n2027-01-22,04:12,H,4,"
   with_tool(() => {
-    write_file("shared.bands", shared_layout)
-    write_file("moon.csv", "date,time,kind,height,moon\n2027-01-22,04:12,H,4,\"a\nb\"")
-    expect run_command("shared.bands moon.csv --set harbor=A")
-      == refused("moon.csv:2: {broken_row}")
-
-    write_file("moon.csv", "date,time,kind,height,moon\n2027-01-22,04:12,H,4,\"a\u{c}b\"")
-    expect run_command("shared.bands moon.csv --set harbor=A") == refused(
-      "shared.bands:6: for the tide at 2027-01-22 04:12, the control character U+000c can't be printed"
+    expect run_layout(moon_layout, start + "\"a\nb\"", options: "--set harbor=A")
+      == refused("t.csv:2: {broken_row}")
+    expect run_layout(moon_layout, start + "\"a\u{c}b\"", options: "--set harbor=A") == refused(
+      "l.bands:6: for the tide at 2027-01-22 04:12, the control character U+000c can't be printed"
     )
   })
 }
@@ -139,12 +144,11 @@ const readme_layout = `
     |{fill}Page {page}
   `
 
-// This layout uses most of the language, which makes it a good one to damage.
+// `stet test --thorough` runs each test again with its files damaged, and fails if the program
+// panics. This layout uses most of the language, so those runs reach most of the parser.
 test "the README's first booklet" with scenarios {
   with_tool(() => {
-    write_file("tides.csv", readme_tides)
-    write_file("first.bands", readme_layout)
-    expect run_command("first.bands tides.csv").stdout.lines() == [
+    expect run_layout(readme_layout, readme_tides) == page_of([
       "Tides....................30 to 31 January",
       "Jan         max 4.9 | Jan (cont.) max 4.9",
       "Sat 30 04:05  4.2   | Sun 31 05:00  4.9  ",
@@ -152,7 +156,7 @@ test "the README's first booklet" with scenarios {
       "       16:45  4.4   |                    ",
       "* Below chart datum.                     ",
       "                                   Page 1",
-    ]
+    ])
   })
 }
 
@@ -170,19 +174,15 @@ const trimmed_layout = `
   `
 
 test "tides outside --from and --to count for nothing" with scenarios {
+  tides = """
+    date,time,kind,height
+    2027-01-14,23:59,high,99999
+    2027-01-15,00:00,high,4
+    2027-01-16,00:00,high,99999
+    """
   with_tool(() => {
-    write_file("trimmed.bands", trimmed_layout)
-    write_file(
-      "three.csv",
-      """
-        date,time,kind,height
-        2027-01-14,23:59,high,99999
-        2027-01-15,00:00,high,4
-        2027-01-16,00:00,high,99999
-        """,
-    )
-    expect run_command("trimmed.bands three.csv --from 2027-01-15 --to 2027-01-15").stdout.lines()
-      == ["1 of 1, max 4         ", "2027-01-15   4        ", "                      "]
+    expect run_layout(trimmed_layout, tides, options: "--from 2027-01-15 --to 2027-01-15")
+      == page_of(["1 of 1, max 4         ", "2027-01-15   4        ", "                      "])
   })
 }
 
@@ -203,16 +203,6 @@ test "dates with no tides exit with 1, and wrong dates with 2" with scenarios {
     }
   })
 }
-
-// Runs l.bands over t.csv, for quay.harbor.
-fn run_quay(bands: Str, tides: Str, harbor: Str, options: Str = "") -> CommandResult {
-  write_file("l.bands", bands)
-  write_file("t.csv", tides)
-  write_file("quay.harbor", harbor)
-  run_command("l.bands t.csv --harbor quay.harbor {options}")
-}
-
-fn page_of(lines: [Str]) -> CommandResult { CommandResult { stdout: "{lines.join("\n")}\n" } }
 
 test "order, dates and footnotes go by the harbor's times and heights" with scenarios {
   bands = `
@@ -239,7 +229,7 @@ test "order, dates and footnotes go by the harbor's times and heights" with scen
     low add -0.1
     """
   with_tool(() => {
-    expect run_quay(bands, tides, harbor) == page_of([
+    expect run_layout(bands, tides, harbor) == page_of([
       "2027-12-31 23:50 low      -0.05*            ",
       "2028-01-01 00:15 high      3.77  full       ",
       "2028-01-01 06:35 high  1.050009             ",
@@ -260,14 +250,18 @@ test "tides that are moved to one moment are refused, even outside the dates" wi
     2027-06-02,05:10,high,4.3
     """
   with_tool(() => {
-    expect run_quay(dated_layout, tides, "high time +00:35\nlow time -00:20\n", "--from 2027-06-02")
-      == refused("t.csv:3: line 2 has a tide at the same time, once the harbor's times are added")
+    expect run_layout(
+      dated_layout,
+      tides,
+      "high time +00:35\nlow time -00:20\n",
+      "--from 2027-06-02",
+    ) == refused("t.csv:3: line 2 has a tide at the same time, once the harbor's times are added")
   })
 }
 
 test "a wrong harbor exits with 1, and one that can't be read with 2" with scenarios {
   with_tool(() => {
-    expect run_quay(dated_layout, sample_tides, "low add 1\n\nlow add 1")
+    expect run_layout(dated_layout, sample_tides, "low add 1\n\nlow add 1")
       == refused("quay.harbor:3: `low add` is given twice")
     expect run_command("plain.bands tides.csv --harbor x")
       == CommandResult { exit_code: 2, stderr: "tidebands: \"x\": no such file or folder\n" }
@@ -276,7 +270,7 @@ test "a wrong harbor exits with 1, and one that can't be read with 2" with scena
 
 test "a zone is refused if it's unknown, or if the predictions' offset is" with scenarios {
   with_tool(() => {
-    expect run_quay(
+    expect run_layout(
       dated_layout,
       "date,time,kind,height\n2027-06-01,04:05,high,4.2\n",
       "zone Europe/London\n",
@@ -285,7 +279,7 @@ test "a zone is refused if it's unknown, or if the predictions' offset is" with 
         "t.csv: the harbor has a `zone`, but these times have no UTC offset. Give one in the harbor's file, as in `supplied Z`"
       )
 
-    expect run_quay(
+    expect run_layout(
       dated_layout,
       "date,time,kind,height\n2027-06-01,04:05Z,high,4.2\n",
       "high time +00:35\nzone Europe/Skerry\n",
@@ -299,13 +293,13 @@ test "a zone is refused if it's unknown, or if the predictions' offset is" with 
 test "only the new dates can split a day" with scenarios {
   with_tool(() => {
     tides = "date,time,kind,height\n2027-01-02,00:10+01:00,H,4\n2027-01-01,23:50Z,L,1"
-    expect run_quay(dated_layout, tides, "").exit_code == 1
-    expect run_quay(dated_layout, tides, "zone UTC").stdout.words().list()
+    expect run_layout(dated_layout, tides, "").exit_code == 1
+    expect run_layout(dated_layout, tides, "zone UTC").stdout.words().list()
       == ["2027-01-01", "23:10", "2027-01-01", "23:50"]
 
     // Newfoundland's clocks used to go back from 00:01 to 23:01.
     autumn = "date,time,kind,height\n2010-11-07,02:30Z,H,4\n2010-11-07,03:00Z,L,1"
-    expect run_quay(dated_layout, autumn, "zone America/St_Johns")
+    expect run_layout(dated_layout, autumn, "zone America/St_Johns")
       == refused("t.csv:3: by its UTC offset this tide follows line 2, but its date is earlier")
   })
 }
@@ -333,7 +327,7 @@ test "the clocks go forward, and a tide passes into the next month" with scenari
     """
   harbor = "zone Europe/London\n"
   with_tool(() => {
-    expect run_quay(bands, tides, harbor) == page_of([
+    expect run_layout(bands, tides, harbor) == page_of([
       "Times are GMT and BST           ",
       "March                    max 4.2",
       "Sun 28 00:59 GMT   4.2          ",
@@ -362,7 +356,7 @@ test "the clocks go back, and two tides show the same time" with scenarios {
     """
   harbor = "# A double tide\nsupplied Z\n\n  high time +00:30  # later here\nzone Europe/London\n"
   with_tool(() => {
-    expect run_quay(bands, tides, harbor) == page_of([
+    expect run_layout(bands, tides, harbor) == page_of([
       "2027-10-31 00:15 BST     1 high     ",
       "2027-10-31 01:50 BST     1 low      ",
       "2027-10-31 01:10 GMT     0 high     ",
@@ -396,7 +390,7 @@ test "--from and --to go by the harbor's dates" with scenarios {
     """
   harbor = "zone America/St_Johns\nsupplied +02:00\n"
   with_tool(() => {
-    expect run_quay(bands, tides, harbor, "--from 2027-01-15 --to 2027-01-16") == page_of([
+    expect run_layout(bands, tides, harbor, "--from 2027-01-15 --to 2027-01-16") == page_of([
       "January: 4 of 4, max 1.6          ",
       "2027-01-15 00:00 NST -3.5         ",
       "2027-01-15 11:40 NST -3.5         ",
@@ -444,15 +438,8 @@ test "a `let` hides `offset` only from the lines below it" with scenarios {
       |{hours} {offset}
     `
   with_tool(() => {
-    expect run_quay(bands, sample_tides, "supplied -03:30") == page_of(["-3.5 -210", "-3.5 -210"])
+    expect run_layout(bands, sample_tides, "supplied -03:30") == page_of(["-3.5 -210", "-3.5 -210"])
   })
-}
-
-// Runs l.bands over t.csv.
-fn run_layout(bands: Str, tides: Str, options: Str = "") -> CommandResult {
-  write_file("l.bands", bands)
-  write_file("t.csv", tides)
-  run_command("l.bands t.csv {options}")
 }
 
 const shuffled_tides = """
@@ -605,7 +592,7 @@ test "neighbors go by the harbor's times and heights" with scenarios {
     low add -0.1
     """
   with_tool(() => {
-    expect run_quay(bands, tides, harbor) == page_of([
+    expect run_layout(bands, tides, harbor) == page_of([
       "01:50 BST low        01:10 GMT    ",
       "01:10 GMT high  2.50 06:40 GMT    ",
       "06:40 GMT low  -3.00              ",
@@ -616,7 +603,7 @@ test "neighbors go by the harbor's times and heights" with scenarios {
 test "a tide outside --from and --to is no tide's neighbor" with scenarios {
   bands = "width 15\nheight 2\ntide\n|[\{previous(time):5}] [\{next(time):5}]"
   with_tool(() => {
-    expect run_layout(bands, gapped_tides, "--from 2027-01-31 --to 2027-01-31")
+    expect run_layout(bands, gapped_tides, options: "--from 2027-01-31 --to 2027-01-31")
       == page_of(["[     ] [11:20]", "[05:00] [     ]"])
   })
 }
@@ -647,7 +634,7 @@ test "a `let` or a --set hides `next` or `previous`" with scenarios {
     2027-01-30,10:30,low,-0.1
     """
   with_tool(() => {
-    expect run_layout(bands, tides, "--set 'previous=2026 edition'")
+    expect run_layout(bands, tides, options: "--set 'previous=2026 edition'")
       == page_of(["04:05 5.2 2026 edition        ", "10:30 0.9 2026 edition        "])
   })
 }
@@ -686,7 +673,8 @@ test "a line break is refused even in an unnamed column, outside the dates" with
     2027-07-18,05:25,low,0.6,
     `
   with_tool(() => {
-    expect run_layout(card_layout, tides, "--from 2027-07-18") == refused("t.csv:2: {broken_row}")
+    expect run_layout(card_layout, tides, options: "--from 2027-07-18")
+      == refused("t.csv:2: {broken_row}")
   })
 }
 
@@ -706,7 +694,7 @@ const quay = """
 test "a CR alone is refused, and doesn't hide settings in a comment" with scenarios {
   bands = "width 30\nheight 5\n# Side by side.\rcolumns 2\ntide\n  |\{time} \{height:5.2}\n"
   with_tool(() => {
-    expect run_quay(card_layout, july_tides, quay.replace("\n", "\r"))
+    expect run_layout(card_layout, july_tides, quay.replace("\n", "\r"))
       == refused("quay.harbor:1: a CR isn't followed by an LF")
     expect run_layout(bands, july_tides) == refused("l.bands:3: a CR isn't followed by an LF")
   })
@@ -730,7 +718,7 @@ test "CR LF, quoted commas and doubled quotes work" with scenarios {
     `
   files = [bands, tides, quay].map(text => text.replace("\n", "\r\n"))
   with_tool(() => {
-    expect run_quay(files[0], files[1], files[2]) == page_of([
+    expect run_layout(files[0], files[1], files[2]) == page_of([
       `05:15  0.80 full, near        `,
       `12:22  3.83 "                 `,
       `17:40  0.70 "                 `,
