@@ -1,10 +1,22 @@
-// These tests run the real main on a simulated machine.
+// These tests run the real main on a simulated machine. Here are its exit codes, and the samples
+// and helpers for the files in command/, each of which tests one subject in the same way.
 import server/scenarios { CommandResult, run_command, start_command, write_file }
 
-const sample_tides = """
+pub const sample_tides = """
   date,time,kind,height
   2027-01-31,04:12,high,4.25
   2027-01-31,10:30,low,-0.1
+  """
+
+pub const gapped_tides = """
+  date,time,kind,height
+  2027-01-30,16:45,high,4.4
+  2027-01-30,22:50,low,0.2
+  2027-01-31,05:00,high,4.9
+  2027-01-31,11:20,low,0.3
+  2027-02-01,05:50,high,5
+  2027-02-01,12:05,low,0.4
+  2027-02-09,06:00,high,3.5
   """
 
 const sample_layout = `
@@ -14,7 +26,17 @@ const sample_layout = `
     |{time} {height:5.2}
   `
 
-fn with_tool(scene: fn()) {
+pub const moon_layout = `
+  width 16
+  height 2
+  page heading
+    |{harbor}
+  tide
+    |{time} {tide.moon}
+  `
+
+// The machine starts with `sample_tides` in tides.csv, and `sample_layout` in plain.bands.
+pub fn with_tool(scene: fn()) {
   scenarios.run(
     main,
     autostart: false,
@@ -24,7 +46,7 @@ fn with_tool(scene: fn()) {
 }
 
 // Writes the texts to l.bands, t.csv and quay.harbor, and runs the command on those files.
-fn run_layout(bands: Str, tides: Str, harbor: Str? = none, options: Str = "") -> CommandResult {
+pub fn run_layout(bands: Str, tides: Str, harbor: Str? = none, options: Str = "") -> CommandResult {
   write_file("l.bands", bands)
   write_file("t.csv", tides)
   var files = "l.bands t.csv"
@@ -36,9 +58,9 @@ fn run_layout(bands: Str, tides: Str, harbor: Str? = none, options: Str = "") ->
   run_command("{files} {options}")
 }
 
-fn page_of(lines: [Str]) -> CommandResult { CommandResult { stdout: "{lines.join("\n")}\n" } }
+pub fn page_of(lines: [Str]) -> CommandResult { CommandResult { stdout: "{lines.join("\n")}\n" } }
 
-fn refused(message: Str) -> CommandResult {
+pub fn refused(message: Str) -> CommandResult {
   CommandResult { exit_code: 1, stderr: "tidebands: {message}\n" }
 }
 
@@ -77,41 +99,6 @@ test "a reader that goes away ends the tool with 141" with scenarios {
     process = start_command("plain.bands tides.csv")
     process.close_output()
     expect process.wait_for_exit(1m) == 141
-  })
-}
-
-const moon_layout = `
-  width 16
-  height 2
-  page heading
-    |{harbor}
-  tide
-    |{time} {tide.moon}
-  `
-
-test "a layout can use texts from --set, and the predictions' extra columns" with scenarios {
-  tides = "date,Moon,time,kind,height,\n2027-01-22,full,04:12,H,4,"
-  with_tool(() => {
-    expect run_layout(moon_layout, tides, options: "--set harbor=A=\{B}")
-      == CommandResult { stdout: "A=\{B}           \n04:12 full      \n" }
-
-    expect run_layout(moon_layout, tides) == refused("l.bands:4: nothing is named `harbor`")
-    expect run_layout(moon_layout, sample_tides, options: "--set harbor=A")
-      == refused("l.bands:6: the predictions have no extra column named `moon`")
-    expect run_command("plain.bands tides.csv --set year=1")
-      == refused("plain.bands: in --set, the name `year` is already taken")
-    expect run_command("plain.bands tides.csv --set harbor").exit_code == 2
-  })
-}
-
-test "a line break or a form feed in a cell can't spoil a page" with scenarios {
-  start = "date,time,kind,height,moon\n2027-01-22,04:12,H,4,"
-  with_tool(() => {
-    expect run_layout(moon_layout, start + "\"a\nb\"", options: "--set harbor=A")
-      == refused("t.csv:2: {broken_row}")
-    expect run_layout(moon_layout, start + "\"a\u{c}b\"", options: "--set harbor=A") == refused(
-      "l.bands:6: for the tide at 2027-01-22 04:12, the control character U+000c can't be printed"
-    )
   })
 }
 
@@ -157,50 +144,6 @@ test "the README's first booklet" with scenarios {
       "* Below chart datum.                     ",
       "                                   Page 1",
     ])
-  })
-}
-
-const trimmed_layout = `
-  width 22
-  height 3
-  month heading
-    |{month.count()} of {booklet.count()}, max {month.max(height)}{if continued then " again"}
-  tide
-    |{date} {height:3}{marks}
-  column footing
-    |{if continues then "more"}
-  footnote "*" when height < month.max(height)
-    |Not the highest
-  `
-
-test "tides outside --from and --to count for nothing" with scenarios {
-  tides = """
-    date,time,kind,height
-    2027-01-14,23:59,high,99999
-    2027-01-15,00:00,high,4
-    2027-01-16,00:00,high,99999
-    """
-  with_tool(() => {
-    expect run_layout(trimmed_layout, tides, options: "--from 2027-01-15 --to 2027-01-15")
-      == page_of(["1 of 1, max 4         ", "2027-01-15   4        ", "                      "])
-  })
-}
-
-test "dates with no tides exit with 1, and wrong dates with 2" with scenarios {
-  with_tool(() => {
-    expect run_command("plain.bands tides.csv --from 2027-02-01") == refused(
-      "tides.csv: there are no tides on the dates that were asked for. The tides run from 2027-01-31 to 2027-01-31"
-    )
-
-    for (dates, complaint) in [
-      ("--from 2027-02-29", "--from"),
-      ("--to 2027-1-31", "--to"),
-      ("--to 2027-01-31T00:00", "--to"),
-      ("--from 2027-02-01 --to 2027-01-31", "--from is after --to"),
-    ] {
-      result = run_command("plain.bands tides.csv {dates}")
-      expect result.exit_code == 2 and result.stdout == "" and result.stderr.contains(complaint)
-    }
   })
 }
 
@@ -366,82 +309,6 @@ test "the clocks go back, and two tides show the same time" with scenarios {
   })
 }
 
-test "--from and --to go by the harbor's dates" with scenarios {
-  bands = `
-    width 34
-    height 6
-    month heading
-      |{month}{if continued then " (cont.)"}: {month.count()} of {booklet.count()}, max {month.max(height)}
-    tide
-      |{date} {time} {clock} {offset}
-    column footing
-      if continues
-        |More overleaf
-      end
-    `
-  tides = """
-    date,time,kind,height
-    2027-01-15,03:29Z,high,9
-    2027-01-15,03:30Z,low,0.4
-    2027-01-16,00:10+09:00,high,1.5
-    2027-01-15,20:00Z,low,0.5
-    2027-01-17,03:29Z,high,1.6
-    2027-01-17,03:30Z,low,8
-    """
-  harbor = "zone America/St_Johns\nsupplied +02:00\n"
-  with_tool(() => {
-    expect run_layout(bands, tides, harbor, "--from 2027-01-15 --to 2027-01-16") == page_of([
-      "January: 4 of 4, max 1.6          ",
-      "2027-01-15 00:00 NST -3.5         ",
-      "2027-01-15 11:40 NST -3.5         ",
-      "2027-01-15 16:30 NST -3.5         ",
-      "2027-01-16 23:59 NST -3.5         ",
-      "                                  ",
-    ])
-  })
-}
-
-test "a `let` or a --set hides `offset` or `clock`" with scenarios {
-  bands = `
-    width 24
-    height 3
-    let offset = height - 1
-    page heading
-      |{clock}: {page.count()} tides
-    tide
-      |{date} {time} {offset}
-    `
-  tides = """
-    date,time,kind,height
-    2027-01-30,04:05+01:00,high,4.2
-    2027-01-30,23:59+01:00,low,0.5
-    2027-01-31,00:00+01:00,high,4.4
-    """
-  with_tool(() => {
-    write_file("l.bands", bands)
-    write_file("t.csv", tides)
-    expect run_command("l.bands t.csv --to 2027-01-30 --set 'clock=Harbor time'") == page_of([
-      "Harbor time: 2 tides    ",
-      "2027-01-30 04:05 3.2    ",
-      "2027-01-30 23:59 -0.5   ",
-    ])
-  })
-}
-
-test "a `let` hides `offset` only from the lines below it" with scenarios {
-  bands = `
-    width 9
-    height 2
-    let hours = offset
-    let offset = offset * 60
-    tide
-      |{hours} {offset}
-    `
-  with_tool(() => {
-    expect run_layout(bands, sample_tides, "supplied -03:30") == page_of(["-3.5 -210", "-3.5 -210"])
-  })
-}
-
 const shuffled_tides = """
   date,time,kind,height
   2027-01-31,05:00,high,4.9
@@ -449,17 +316,6 @@ const shuffled_tides = """
   2027-01-30,04:05,high,4.2
   2027-01-30,22:50,low,0.25
   2027-01-30,16:45,high,4.4
-  """
-
-const gapped_tides = """
-  date,time,kind,height
-  2027-01-30,16:45,high,4.4
-  2027-01-30,22:50,low,0.2
-  2027-01-31,05:00,high,4.9
-  2027-01-31,11:20,low,0.3
-  2027-02-01,05:50,high,5
-  2027-02-01,12:05,low,0.4
-  2027-02-09,06:00,high,3.5
   """
 
 test "a tide's neighbors go by time, and not by the order of the rows" with scenarios {
@@ -600,14 +456,6 @@ test "neighbors go by the harbor's times and heights" with scenarios {
   })
 }
 
-test "a tide outside --from and --to is no tide's neighbor" with scenarios {
-  bands = "width 15\nheight 2\ntide\n|[\{previous(time):5}] [\{next(time):5}]"
-  with_tool(() => {
-    expect run_layout(bands, gapped_tides, options: "--from 2027-01-31 --to 2027-01-31")
-      == page_of(["[     ] [11:20]", "[05:00] [     ]"])
-  })
-}
-
 test "a wrong `previous` or `next` names the layout's line" with scenarios {
   start = "width 30\nheight 9\ntide\n"
   with_tool(() => {
@@ -617,112 +465,6 @@ test "a wrong `previous` or `next` names the layout's line" with scenarios {
       == refused("l.bands:4: `page` depends on the page, so it can't be inside `next`")
     expect run_layout(start + "  |\{next()}\n", shuffled_tides)
       == refused("l.bands:4: expected a value, but found `)}`")
-  })
-}
-
-test "a `let` or a --set hides `next` or `previous`" with scenarios {
-  bands = `
-    width 30
-    height 2
-    let next = height + 1
-    tide
-      |{time} {next} {previous}
-    `
-  tides = """
-    date,time,kind,height
-    2027-01-30,04:05,high,4.2
-    2027-01-30,10:30,low,-0.1
-    """
-  with_tool(() => {
-    expect run_layout(bands, tides, options: "--set 'previous=2026 edition'")
-      == page_of(["04:05 5.2 2026 edition        ", "10:30 0.9 2026 edition        "])
-  })
-}
-
-test "a `let` hides `next` only from the lines below it" with scenarios {
-  start = "width 5\nheight 2\nlet next = next(time)\ntide\n"
-  with_tool(() => {
-    expect run_layout(start + `|{next otherwise "end"}`, sample_tides)
-      == page_of(["10:30", "end  "])
-    expect run_layout(start + `|{next(time)}`, sample_tides)
-      == refused("l.bands:5: expected `}`, but found `(time)}`")
-  })
-}
-
-const card_layout = "width 20\nheight 5\ntide\n  |\{time} \{height:5.2}\n"
-const broken_row = "a quoted cell holds a line break, but a row has to be one line"
-
-test "two ditto marks are refused, and don't hide the tide between them" with scenarios {
-  tides = `
-    date,time,kind,height,moon
-    2027-07-17,04:35,low,0.9,full
-    2027-07-17,10:47,high,4.5,"
-    2027-07-17,17:00,low,0.8,"
-    2027-07-17,23:12,high,4.6,
-    `
-  with_tool(() => {
-    expect run_layout(card_layout, tides) == refused("t.csv:3: {broken_row}")
-  })
-}
-
-test "a line break is refused even in an unnamed column, outside the dates" with scenarios {
-  tides = `
-    date,time,kind,height,
-    2027-07-17,23:12,high,4.6,"spare day,
-    not checked"
-    2027-07-18,05:25,low,0.6,
-    `
-  with_tool(() => {
-    expect run_layout(card_layout, tides, options: "--from 2027-07-18")
-      == refused("t.csv:2: {broken_row}")
-  })
-}
-
-const july_tides = "date,time,kind,height\n2027-07-17,04:35,low,0.9\n2027-07-17,10:47,high,4.5\n"
-
-const quay = """
-  # The quay.
-  zone Europe/London
-  supplied Z
-  high time +00:35
-  high ratio 0.85
-  low time -00:20
-  low add -0.1
-
-  """
-
-test "a CR alone is refused, and doesn't hide settings in a comment" with scenarios {
-  bands = "width 30\nheight 5\n# Side by side.\rcolumns 2\ntide\n  |\{time} \{height:5.2}\n"
-  with_tool(() => {
-    expect run_layout(card_layout, july_tides, quay.replace("\n", "\r"))
-      == refused("quay.harbor:1: a CR isn't followed by an LF")
-    expect run_layout(bands, july_tides) == refused("l.bands:3: a CR isn't followed by an LF")
-  })
-}
-
-test "CR LF, quoted commas and doubled quotes work" with scenarios {
-  bands = `
-    # A card.
-    width 30
-    height 3
-    tide
-      |{time} {height:5.2} {tide.moon}
-
-    `
-  tides = `
-    date,time,kind,height,moon
-    2027-07-17,04:35,low,0.9,"full, near"
-    2027-07-17,10:47,high,4.5,""""
-    2027-07-17,17:00,low,0.8,""""
-
-    `
-  files = [bands, tides, quay].map(text => text.replace("\n", "\r\n"))
-  with_tool(() => {
-    expect run_layout(files[0], files[1], files[2]) == page_of([
-      `05:15  0.80 full, near        `,
-      `12:22  3.83 "                 `,
-      `17:40  0.70 "                 `,
-    ])
   })
 }
 
