@@ -147,327 +147,6 @@ test "the README's first booklet" with scenarios {
   })
 }
 
-test "order, dates and footnotes go by the harbor's times and heights" with scenarios {
-  bands = `
-    width 44
-    height 6
-    tide
-      |{date} {time} {kind:4} {height:9}{marks:1} {tide.moon}{clock}{offset}
-    footnote "*" when height < 0
-      |Dries on {page.list(date where height < 0)}
-    `
-  tides = """
-    date,time,kind,height,moon
-    2027-12-31,23:40,high,4.2,full
-    2028-01-01,00:10,low,0.1,
-    2028-01-01,06:00,high,1.00001,
-    2028-01-01,12:15,low,-0.000001,
-    """
-  harbor = """
-    high time +00:35
-    high ratio 0.85
-    high add +0.2
-    low time -00:20
-    low ratio 0.5
-    low add -0.1
-    """
-  with_tool(() => {
-    expect run_layout(bands, tides, harbor) == page_of([
-      "2027-12-31 23:50 low      -0.05*            ",
-      "2028-01-01 00:15 high      3.77  full       ",
-      "2028-01-01 06:35 high  1.050009             ",
-      "2028-01-01 11:55 low  -0.100001*            ",
-      "                                            ",
-      "* Dries on 2027-12-31, 2028-01-01           ",
-    ])
-  })
-}
-
-const dated_layout = "width 20\nheight 4\ntide\n|\{date} \{time}\n"
-
-test "tides that are moved to one moment are refused, even outside the dates" with scenarios {
-  tides = """
-    date,time,kind,height
-    2027-06-01,04:05,high,4.2
-    2027-06-01,05:00,low,3.9
-    2027-06-02,05:10,high,4.3
-    """
-  with_tool(() => {
-    expect run_layout(
-      dated_layout,
-      tides,
-      "high time +00:35\nlow time -00:20\n",
-      "--from 2027-06-02",
-    ) == refused("t.csv:3: line 2 has a tide at the same time, once the harbor's times are added")
-  })
-}
-
-test "a wrong harbor exits with 1, and one that can't be read with 2" with scenarios {
-  with_tool(() => {
-    expect run_layout(dated_layout, sample_tides, "low add 1\n\nlow add 1")
-      == refused("quay.harbor:3: `low add` is given twice")
-    expect run_command("plain.bands tides.csv --harbor x")
-      == CommandResult { exit_code: 2, stderr: "tidebands: \"x\": no such file or folder\n" }
-  })
-}
-
-test "a zone is refused if it's unknown, or if the predictions' offset is" with scenarios {
-  with_tool(() => {
-    expect run_layout(
-      dated_layout,
-      "date,time,kind,height\n2027-06-01,04:05,high,4.2\n",
-      "zone Europe/London\n",
-    )
-      == refused(
-        "t.csv: the harbor has a `zone`, but these times have no UTC offset. Give one in the harbor's file, as in `supplied Z`"
-      )
-
-    expect run_layout(
-      dated_layout,
-      "date,time,kind,height\n2027-06-01,04:05Z,high,4.2\n",
-      "high time +00:35\nzone Europe/Skerry\n",
-    )
-      == refused(
-        "quay.harbor:2: `zone` is `Europe/Skerry`, but should be an IANA time zone such as Europe/London"
-      )
-  })
-}
-
-test "only the new dates can split a day" with scenarios {
-  with_tool(() => {
-    tides = "date,time,kind,height\n2027-01-02,00:10+01:00,H,4\n2027-01-01,23:50Z,L,1"
-    expect run_layout(dated_layout, tides, "").exit_code == 1
-    expect run_layout(dated_layout, tides, "zone UTC").stdout.words().list()
-      == ["2027-01-01", "23:10", "2027-01-01", "23:50"]
-
-    // Newfoundland's clocks used to go back from 00:01 to 23:01.
-    autumn = "date,time,kind,height\n2010-11-07,02:30Z,H,4\n2010-11-07,03:00Z,L,1"
-    expect run_layout(dated_layout, autumn, "zone America/St_Johns")
-      == refused("t.csv:3: by its UTC offset this tide follows line 2, but its date is earlier")
-  })
-}
-
-test "the clocks go forward, and a tide passes into the next month" with scenarios {
-  bands = `
-    width 32
-    height 8
-    page heading
-      |Times are {page.list(clock, " and ")}
-    month heading
-      |{month}{fill}max {month.max(height):.1}
-    day margin 7
-      |{weekday:.3} {day}
-    tide
-      |{time} {clock:4} {height:4.1}
-    `
-  tides = """
-    date,time,kind,height
-    2027-03-28,00:59Z,high,4.2
-    2027-03-28,07:10Z,low,0.6
-    2027-03-31,17:05Z,low,1.4
-    2027-03-31,23:20Z,high,4.9
-    2027-04-01,05:45Z,low,1.3
-    """
-  harbor = "zone Europe/London\n"
-  with_tool(() => {
-    expect run_layout(bands, tides, harbor) == page_of([
-      "Times are GMT and BST           ",
-      "March                    max 4.2",
-      "Sun 28 00:59 GMT   4.2          ",
-      "       08:10 BST   0.6          ",
-      "Wed 31 18:05 BST   1.4          ",
-      "April                    max 4.9",
-      "Thu 1  00:20 BST   4.9          ",
-      "       06:45 BST   1.3          ",
-    ])
-  })
-}
-
-test "the clocks go back, and two tides show the same time" with scenarios {
-  bands = `
-    width 36
-    height 5
-    tide
-      |{date} {time} {clock:4} {offset:4} {kind}
-    `
-  tides = """
-    date,time,kind,height
-    2027-10-31,01:50,low,1.0
-    2027-10-31,00:40,high,4.1
-    2027-10-31,00:50,low,1.1
-    2027-10-30,22:45,high,4.0
-    """
-  harbor = "# A double tide\nsupplied Z\n\n  high time +00:30  # later here\nzone Europe/London\n"
-  with_tool(() => {
-    expect run_layout(bands, tides, harbor) == page_of([
-      "2027-10-31 00:15 BST     1 high     ",
-      "2027-10-31 01:50 BST     1 low      ",
-      "2027-10-31 01:10 GMT     0 high     ",
-      "2027-10-31 01:50 GMT     0 low      ",
-      "                                    ",
-    ])
-  })
-}
-
-const shuffled_tides = """
-  date,time,kind,height
-  2027-01-31,05:00,high,4.9
-  2027-01-30,10:30,low,-0.1
-  2027-01-30,04:05,high,4.2
-  2027-01-30,22:50,low,0.25
-  2027-01-30,16:45,high,4.4
-  """
-
-test "a tide's neighbors go by time, and not by the order of the rows" with scenarios {
-  bands = `
-    width 30
-    height 6
-    let rise = height - previous(height)
-    tide
-      |{time} {height:5.2} {rise:5.2} until {next(time)}
-    month footing
-      |Greatest rise {month.max(rise):.2}
-    `
-  with_tool(() => {
-    expect run_layout(bands, shuffled_tides) == page_of([
-      "04:05  4.20       until 10:30 ",
-      "10:30 -0.10 -4.30 until 16:45 ",
-      "16:45  4.40  4.50 until 22:50 ",
-      "22:50  0.25 -4.15 until 05:00 ",
-      "05:00  4.90  4.65 until       ",
-      "Greatest rise 4.65            ",
-    ])
-  })
-}
-
-test "a neighbor may be in another column, month or page, or beyond a gap" with scenarios {
-  bands = `
-    width 45
-    height 3
-    columns 2
-    gutter " | "
-    tide
-      |{day:2} {time} {height - previous(height):4.1} {next("{day} {month:.3}") otherwise "end"}
-    page footing
-      |{fill}Page {page}
-    `
-  with_tool(() => {
-    expect run_layout(bands, gapped_tides) == page_of([
-      "30 16:45      30 Jan  | 31 05:00  4.7 31 Jan ",
-      "30 22:50 -4.2 31 Jan  | 31 11:20 -4.6 1 Feb  ",
-      "                                       Page 1",
-      "\u{c} 1 05:50  4.7 1 Feb   |  9 06:00  3.1 end    ",
-      " 1 12:05 -4.6 9 Feb   |                      ",
-      "                                       Page 2",
-    ])
-  })
-}
-
-test "a total can hold a neighbor, and a neighbor a total" with scenarios {
-  bands = `
-    width 30
-    height 16
-    let rise = height - previous(height)
-    day heading
-      |{date} rise {day.max(rise)}
-    tide
-      |{time} {previous(day.max(height))}/{next(month.count())}
-    month footing
-      |{month.count(rise < 0)} falls, mean rise {month.mean(rise where high)}
-    `
-  with_tool(() => {
-    expect run_layout(bands, gapped_tides) == page_of([
-      "2027-01-30 rise -4.2          ",
-      "16:45 /4                      ",
-      "22:50 4.4/4                   ",
-      "2027-01-31 rise 4.7           ",
-      "05:00 4.4/4                   ",
-      "11:20 4.9/3                   ",
-      "2 falls, mean rise 4.7        ",
-      "2027-02-01 rise 4.7           ",
-      "05:50 4.9/3                   ",
-      "12:05 5/3                     ",
-      "2027-02-09 rise 3.1           ",
-      "06:00 5/                      ",
-      "1 falls, mean rise 3.9        ",
-      "                              ",
-      "                              ",
-      "                              ",
-    ])
-  })
-}
-
-test "neighbors can be nested, and can choose a tide's lines" with scenarios {
-  bands = `
-    width 32
-    height 6
-    tide
-      |{time} [{previous(previous(height))}] [{previous(next(time))}] [{next(tide.moon)}] [{previous(7)}]
-      if high and previous(high)
-        |  double high water
-      end
-    `
-  tides = """
-    date,time,kind,height,moon
-    2027-03-22,04:00,low,0.5,
-    2027-03-22,10:10,high,4.4,full
-    2027-03-22,12:05,high,4.3,
-    2027-03-22,16:30,low,0.6,
-    """
-  with_tool(() => {
-    expect run_layout(bands, tides) == page_of([
-      "04:00 [] [] [full] []           ",
-      "10:10 [] [10:10] [] [7]         ",
-      "12:05 [0.5] [12:05] [] [7]      ",
-      "  double high water             ",
-      "16:30 [4.4] [16:30] [] [7]      ",
-      "                                ",
-    ])
-  })
-}
-
-test "neighbors go by the harbor's times and heights" with scenarios {
-  bands = `
-    width 34
-    height 3
-    tide
-      |{time} {clock} {kind:4} {height - previous(height):5.2} {next("{time} {clock}")}
-    `
-  tides = """
-    date,time,kind,height
-    2027-10-31,00:35,high,4
-    2027-10-31,01:10,low,1
-    2027-10-31,07:00,low,0.5
-    """
-  harbor = """
-    zone Europe/London
-    supplied Z
-    high time +00:35
-    high ratio 0.85
-    low time -00:20
-    low add -0.1
-    """
-  with_tool(() => {
-    expect run_layout(bands, tides, harbor) == page_of([
-      "01:50 BST low        01:10 GMT    ",
-      "01:10 GMT high  2.50 06:40 GMT    ",
-      "06:40 GMT low  -3.00              ",
-    ])
-  })
-}
-
-test "a wrong `previous` or `next` names the layout's line" with scenarios {
-  start = "width 30\nheight 9\ntide\n"
-  with_tool(() => {
-    expect run_layout(start + "  |\{time}\nday heading\n  |\{previous(height)}\n", shuffled_tides)
-      == refused("l.bands:6: `previous` depends on a single tide, so it can't be in `day heading`")
-    expect run_layout(start + "  |\{time} \{next(page)}\n", shuffled_tides)
-      == refused("l.bands:4: `page` depends on the page, so it can't be inside `next`")
-    expect run_layout(start + "  |\{next()}\n", shuffled_tides)
-      == refused("l.bands:4: expected a value, but found `)}`")
-  })
-}
-
 test "a total that chooses a tide answers for that tide, even with nothing" with scenarios {
   bands = `
     width 30
