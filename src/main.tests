@@ -8,6 +8,18 @@ pub const sample_tides = """
   2027-01-31,10:30,low,-0.1
   """
 
+pub const month_end_tides = """
+  date,time,kind,height
+  2027-01-29,03:10,high,4.0
+  2027-01-29,09:25,low,0.5
+  2027-01-29,15:40,high,4.1
+  2027-01-30,04:05,high,4.25
+  2027-01-30,10:30,low,-0.04
+  2027-01-31,05:00,high,4.9
+  2027-01-31,11:20,low,-0.25
+  2027-02-01,05:50,high,5
+  """
+
 pub const gapped_tides = """
   date,time,kind,height
   2027-01-30,16:45,high,4.4

@@ -1,6 +1,6 @@
 // Runs the command with --from and --to.
 import server/scenarios { run_command }
-import ../main { gapped_tides, page_of, refused, run_layout, with_tool }
+import ../main { gapped_tides, month_end_tides, page_of, refused, run_layout, with_tool }
 
 const trimmed_layout = `
   width 22
@@ -86,5 +86,14 @@ test "dates with no tides exit with 1, and wrong dates with 2" with scenarios {
       result = run_command("plain.bands tides.csv {dates}")
       expect result.exit_code == 2 and result.stdout == "" and result.stderr.contains(complaint)
     }
+  })
+}
+
+test "dates in the wrong order exit with 2, even if both have tides" with scenarios {
+  bands = "width 20\nheight 9\ntide\n  |\{time}\n"
+  with_tool(() => {
+    result = run_layout(bands, month_end_tides, options: "--from 2027-01-31 --to 2027-01-30")
+    expect result.exit_code == 2 and result.stdout == ""
+    expect result.stderr.contains("--from is after --to")
   })
 }

@@ -1,6 +1,56 @@
 // Runs the command to see what totals, `let`s and fields print.
 import server/scenarios
-import ../main { page_of, run_layout, with_tool }
+import ../main { month_end_tides, page_of, run_layout, with_tool }
+
+test "an `if` takes in a later `otherwise`, and `%` keeps its left sign" with scenarios {
+  bands = `
+    width 36
+    height 9
+    tide
+      |[{if high then "H" otherwise "-":1}{(if high then "H") otherwise "-"}] {(next(hour) - hour) % 24:3} {height:4.1} {height:06.2} [{height:^7}]
+    page footing
+      > {{{page.list(height where high, " ")}}}
+    `
+  with_tool(() => {
+    expect run_layout(bands, month_end_tides) == page_of([
+      "[HH]   6  4.0 004.00 [   4   ]      ",
+      "[ -]   6  0.5 000.50 [  0.5  ]      ",
+      "[HH] -11  4.1 004.10 [  4.1  ]      ",
+      "[HH]   6  4.3 004.25 [ 4.25  ]      ",
+      "[ -]  -5  0.0 -00.04 [ -0.04 ]      ",
+      "[HH]   6  4.9 004.90 [  4.9  ]      ",
+      "[ -]  -6 -0.3 -00.25 [ -0.25 ]      ",
+      "[HH]      5.0 005.00 [   5   ]      ",
+      `{4 4.1 4.25 4.9 5}                  `,
+    ])
+  })
+}
+
+test "numbers in an extra column compare as text, and an empty harbor changes nothing"
+    with scenarios {
+  bands = `
+    width 24
+    height 4
+    month heading
+      |max {month.max(tide.coef)}, {month.count(tide.coef > "100")} over "100"
+    tide
+      |{time} {kind:4} {height:4} {tide.coef}
+    `
+  tides = """
+    height,coef,kind,time,date,
+    4.9,109,HW,05:00,2027-01-31,x
+    4.2,99,h,04:05,2027-01-30,
+    0.3,,LW,11:20,2027-01-31,
+    """
+  with_tool(() => {
+    expect run_layout(bands, tides, harbor: "") == page_of([
+      `max 99, 2 over "100"    `,
+      "04:05 high  4.2 99      ",
+      "05:00 high  4.9 109     ",
+      "11:20 low   0.3         ",
+    ])
+  })
+}
 
 test "a total that chooses a tide answers for that tide, even with nothing" with scenarios {
   bands = `

@@ -1,6 +1,6 @@
 // Runs the command on layouts that use `previous` and `next`.
 import server/scenarios
-import ../main { gapped_tides, page_of, refused, run_layout, with_tool }
+import ../main { gapped_tides, month_end_tides, page_of, refused, run_layout, with_tool }
 
 const shuffled_tides = """
   date,time,kind,height
@@ -158,5 +158,22 @@ test "a wrong `previous` or `next` names the layout's line" with scenarios {
       == refused("l.bands:4: `page` depends on the page, so it can't be inside `next`")
     expect run_layout(start + "  |\{next()}\n", shuffled_tides)
       == refused("l.bands:4: expected a value, but found `)}`")
+  })
+}
+
+test "a page's footing can't print a value that a neighbor went into" with scenarios {
+  bands = `
+    width 20
+    height 9
+    let rise = height - previous(height)
+    tide
+      |{time}
+    page footing
+      |{page.max(rise)}
+    `
+  with_tool(() => {
+    expect run_layout(bands, month_end_tides) == refused(
+      "l.bands:7: `page.max` depends on tides that may be on other pages, so it can't be in `page footing`"
+    )
   })
 }
