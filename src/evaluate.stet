@@ -3,7 +3,7 @@ import time
 import ./band { Footnote }
 import ./formula { Definition, Field, Formula, Group, Operator, Side, Total, Value }
 import ./mistake { Problem }
-import ./number { Number }
+import ./number { Number, too_large }
 import ./paging { Place }
 import ./predictions { Tide }
 import ./span { Span }
@@ -249,8 +249,6 @@ fn calculate(operator: Operator, left: Value, right: Value) -> Value {
 
   :number(answer else fail too_large())
 }
-
-fn too_large() -> Problem { Problem { message: "a number is too large" } }
 
 // Takes and returns a tide's position. It's none beyond either end of the booklet.
 fn Evaluator.neighbor(self, side: Side, tide: Size) -> Size? {

@@ -20,7 +20,7 @@ fn outcome(source: Str) -> Text {
   spot = Spot { tide: 0, page, column }
   value = evaluated(source, timetable, spot) catch e { return "error: {e.message}" }
   match value {
-    :number(number) => number.text().without_trailing_zeros()
+    :number(number) => number.plain_text()
     :text(text) => text
     :truth(truth) => "{truth}"
     :nothing => "nothing"
@@ -100,7 +100,8 @@ test "a wrong formula is refused, even in a branch that isn't taken" {
   expect outcome("(1") == "error: expected `)`, but found the end of the line"
   expect outcome("1 +") == "error: expected a value, but found the end of the line"
   expect outcome("1 = 2") == "error: expected the end of the line, but found `=`"
-  expect outcome("1.2.3").starts_with("error: `1.2.3` should be a number")
+  expect outcome("1.2.3")
+    == "error: `1.2.3` should be a number with at most 12 digits and 6 decimals"
 }
 
 test "deep nesting is refused before the stack runs out" {

@@ -24,7 +24,7 @@ pub fn Value.as_number(self) -> Number {
 // Returns the value as it's printed when no format is given.
 pub fn Value.plain_text(self) -> Text {
   match self {
-    :number(number) => number.text().without_trailing_zeros()
+    :number(number) => number.plain_text()
     :text(text) => text
     :nothing => ""
     :truth(_) => panic("the formula's check lets no test be printed")

@@ -9,7 +9,7 @@ fn shown(harbor: Harbor, rows: [Str]) -> Text {
 
 fn describe(tide: Tide) -> Text {
   offset: Text = if tide.offset is some(minutes) { " ({minutes})" } else { "" }
-  "{tide.date} {tide.time_text()}{offset} {tide.height.text().without_trailing_zeros()}"
+  "{tide.date} {tide.time_text()}{offset} {tide.height.plain_text()}"
 }
 
 fn moving(high: OffsetMinutes, low: OffsetMinutes) -> Harbor {

@@ -2,13 +2,13 @@
 import tzdata
 import ./harbor { Harbor, Ratio }
 import ./mistake { Problem }
-import ./number { Number }
+import ./number { Number, digit_limits }
 import ./predictions { parse_offset, parse_signed_clock }
 import ./text_file
 
 const time_wanted = "a sign and HH:MM, under 24 hours, such as +00:35"
-const ratio_wanted = "a number above zero, with at most 12 digits and 6 decimals"
-const add_wanted = "a number with at most 12 digits and 6 decimals"
+const ratio_wanted = "a number above zero, with {digit_limits}"
+const add_wanted = "a number with {digit_limits}"
 
 table Setting | title: Str   | wanted: Str {
   zone        | "zone"       | "an IANA time zone such as Europe/London"

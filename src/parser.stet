@@ -4,7 +4,7 @@ part template
 import scan
 import ./formula { Field, Formula, Group, Operator, Side, Summary, Total }
 import ./mistake { Problem }
-import ./number { Number }
+import ./number { Number, digit_limits }
 import ./typeset { Align, Fill, Format, Measure, max_measure }
 
 const name_bytes = ascii_set_where(c => c is 'a'..='z' | 'A'..='Z' | '0'..='9' | '_')
@@ -139,9 +139,8 @@ fn Parser.choice(edit self) -> Formula {
 
 fn Parser.number(edit self) -> Formula {
   digits = @input.eat_while(number_bytes)
-  value = Number.read(digits) else fail Problem {
-    message: "`{digits}` should be a number with at most 12 digits and 6 decimals",
-  }
+  value = Number.read(digits)
+    else fail Problem { message: "`{digits}` should be a number with {digit_limits}" }
 
   formula.of_number(value)
 }

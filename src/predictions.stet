@@ -2,7 +2,7 @@
 import csv
 import time
 import ./mistake { Mistake }
-import ./number { Number }
+import ./number { Number, digit_limits }
 
 pub const minutes_per_day = 24 * 60
 const required_columns: [Str; 4] = ["date", "time", "kind", "height"]
@@ -104,7 +104,7 @@ fn read_tide(rows: csv.Reader, extra_columns: [Text]) -> Tide {
   kind =
     parse_kind(cell(rows, "kind").lower_ascii()) else fail bad_cell(rows, "kind", "high or low")
   height = Number.read(cell(rows, "height"))
-    else fail bad_cell(rows, "height", "a number with at most 12 digits and 6 decimals")
+    else fail bad_cell(rows, "height", "a number with {digit_limits}")
 
   extras = extra_columns.map(name => Text(cell(rows, name)))
   Tide { date, minute, offset, kind, height, extras, line: rows.line }

@@ -3,7 +3,7 @@
 import unicode
 import unicode/wrapping
 import ./mistake { Problem }
-import ./number { Number }
+import ./number { Number, too_large }
 
 // No page or field may be larger than this, so a slip of the finger can't use up the memory.
 pub const max_measure = 10_000
@@ -19,8 +19,8 @@ pub data Format {
 }
 
 pub fn Format.set_number(self, number: Number) -> Text {
-  places = @precision else return @pad(number.text().without_trailing_zeros())
-  rounded = number.round(places, :half_up) else fail Problem { message: "a number is too large" }
+  places = @precision else return @pad(number.plain_text())
+  rounded = number.round(places, :half_up) else fail too_large()
   digits = rounded.text()
   @pad(digits[..digits.size - (Number.places - places)].trim_suffix("."))
 }
