@@ -1,9 +1,10 @@
 // Turns a standard port's predictions into a nearby harbor's own tides.
 import time
 import zone { Zone }
+import ./clock { OffsetMinutes, minutes_per_day }
 import ./mistake { Mistake }
 import ./number { Number }
-import ./predictions { OffsetMinutes, Tide, minutes_per_day }
+import ./predictions { Tide }
 
 pub type Ratio = Number where it > 0
 

@@ -1,9 +1,9 @@
 // Reads a harbor's file, which has one setting on each line.
 import tzdata
+import ./clock { parse_offset, parse_signed_clock }
 import ./harbor { Harbor, Ratio }
 import ./mistake { Problem }
 import ./number { Number, digit_limits }
-import ./predictions { parse_offset, parse_signed_clock }
 import ./text_file
 
 const time_wanted = "a sign and HH:MM, under 24 hours, such as +00:35"

@@ -1,19 +1,19 @@
 // Reads a CSV file of predicted high and low waters.
 import csv
 import time
+import ./clock { MinuteOfDay, OffsetMinutes, clock_text, minutes_per_day, parse_time }
 import ./mistake { Mistake }
 import ./number { Number, digit_limits }
 
-pub const minutes_per_day = 24 * 60
 const required_columns: [Str; 4] = ["date", "time", "kind", "height"]
 
 pub type Kind = high | low
-pub type MinuteOfDay = Int where 0 <= it < minutes_per_day
-pub type OffsetMinutes = Int where -minutes_per_day < it < minutes_per_day
 
+// A tide that's just been read has its row's date and time, which may be a standard port's. One
+// that `Harbor.tides` returns has the harbor's.
 pub data Tide {
   date: time.Date,
-  minute: MinuteOfDay,         // by the harbor's clocks
+  minute: MinuteOfDay,         // by the same clocks as the date
   offset: OffsetMinutes?,      // how far those clocks are ahead of UTC, if that's known
   abbreviation: Text? = none,  // of those clocks' zone at that moment, such as BST
   kind: Kind,
@@ -26,10 +26,10 @@ pub data Tide {
 // text.
 pub data Predictions { tides: List<Tide>, extra_columns: List<Text> }
 
-// Returns the time by the harbor's clocks, as in "04:12".
-pub fn Tide.time_text(self) -> Text { "{(@minute / 60).zero_pad(2)}:{(@minute % 60).zero_pad(2)}" }
+// Returns the time of day, as in "04:12".
+pub fn Tide.time_text(self) -> Text { clock_text(@minute) }
 
-// Returns the minutes since 1970. If the rows have no offsets, the harbor's clocks set the order.
+// Returns the minutes since 1970. If the rows have no offsets, their dates and times set the order.
 pub fn Tide.instant(self) -> Int {
   Int(@date.day_number()) * minutes_per_day + @minute - (@offset else 0)
 }
@@ -127,33 +127,4 @@ table parse_kind(word: Str) -> Kind? {
   "high" or "hw" or "h" => :high
   "low" or "lw" or "l"  => :low
   else                  => none
-}
-
-fn parse_time(text: [u8]) -> (MinuteOfDay, OffsetMinutes?)? {
-  minute = try parse_clock(try text.slice(0, 5))
-  suffix = text[5..]
-  if suffix.is_empty() { return (minute, none) }
-  (minute, try parse_offset(suffix))
-}
-
-pub fn parse_offset(text: [u8]) -> OffsetMinutes? {
-  if text == "Z".bytes { 0 } else { parse_signed_clock(text) }
-}
-
-// Reads +HH:MM or -HH:MM.
-pub fn parse_signed_clock(text: [u8]) -> OffsetMinutes? {
-  sign = try text.first()
-  distance = try parse_clock(text[1..])
-  match sign {
-    '+' => distance
-    '-' => -distance
-    else => none
-  }
-}
-
-// Reads exactly HH:MM. A time with seconds is refused, since it would have to be rounded.
-fn parse_clock(text: [u8]) -> MinuteOfDay? {
-  if text.size != 5 { return none }
-  clock = try time.TimeOfDay.parse(text)
-  Int(clock.hour) * 60 + clock.minute
 }
