@@ -123,6 +123,23 @@ test "a page's bands can't describe tides that are on other pages" {
     == "in:2: {cause}, so it can't be in `{band.title}`"
 }
 
+test "of several faults on a line of a page's band, the first is named" {
+  faults = [
+    `{date}`,
+    `{column}`,
+    `{month.count()}`,
+    `{booklet.count()}`,
+    `{page.last(next(time))}`,
+    `{page.count(next(low))}`,
+  ]
+  first = each(faults)
+  others = each(faults) + each(faults)
+  expect refusal_of(["page heading", "|\{page}{first}{others}"])
+    == refusal_of(["page heading", "|{first}"])
+  expect refusal_of(["let it = \"{first}{others}\"", "page heading", `|{it}`])
+    == refusal_of(["let it = \"{first}\"", "page heading", `|{it}`])
+}
+
 test "a page's bands may compare its tides with their month" {
   expect refusal_of([
     "let top = height == month.max(height)",
