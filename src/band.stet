@@ -40,16 +40,15 @@ type Access = denied | printing | deciding
 // Where a day lands depends on how many lines it has, so that can't depend on where it lands. Its
 // bands may print values of the column and the page, but may not choose their lines by them.
 table scope_access(scope: Scope, need: Need) -> Access {
-  :page         | :page                     => :deciding
-  :page         | _                         => :denied
-  _             | :elsewhere or :wider_test => :deciding
-  :column       | :column or :page          => :deciding
-  :column       | _                         => :denied
-  :tide         | :tide or :footnotes       => :deciding
-  :tide or :day | :day                      => :deciding
-  _             | :month                    => :deciding
-  _             | :column or :page          => :printing
-  _             | _                         => :denied
+  :page         | :page               => :deciding
+  :page         | _                   => :denied
+  :column       | :column or :page    => :deciding
+  :column       | _                   => :denied
+  :tide         | :tide or :footnotes => :deciding
+  :tide or :day | :day                => :deciding
+  _             | :month              => :deciding
+  _             | :column or :page    => :printing
+  _             | _                   => :denied
 }
 
 fn Band.access(self, need: Need) -> Access {
@@ -60,6 +59,7 @@ fn Band.access(self, need: Need) -> Access {
 }
 
 pub fn Band.check_printed(self, text: Formula) {
+  if @scope == :page { text.reach.check_in_page_band(@title) }
   for need, cause in text.needs {
     if @access(need) == :denied {
       fail Problem { message: "`{cause}` depends on {need.phrase}, so it can't be in `{@title}`" }
@@ -83,11 +83,5 @@ pub fn Band.check_deciding(self, decider: Formula) {
 pub fn check_footnote_condition(condition: Formula) {
   condition.must_be(:truth, "when")
   condition.must_follow_from_tide("after `when`")
-
-  // Such a test would put the footnote on pages that have none of the tides that it's about.
-  if condition.needs.get(:wider_test) is some(cause) {
-    fail Problem {
-      message: "`{cause}` has to be compared with a value of the tide or its day to be after `when`",
-    }
-  }
+  condition.reach.check_after_when()
 }

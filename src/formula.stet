@@ -2,6 +2,7 @@
 // check its types, so that a wrong one is refused even if these predictions never reach it.
 import ./mistake { Problem }
 import ./number { Number }
+import ./reach { Reach }
 import ./typeset { Format }
 
 // This keeps the code that walks a formula well inside the stack.
@@ -31,17 +32,19 @@ pub fn Value.plain_text(self) -> Text {
   }
 }
 
+// The widest run of tides for which a formula has one value. One that depends on a page, a column
+// or a carried heading has it for just one spot. These go from narrow to wide.
+pub type Extent = spot | tide | day | month | booklet
+
 // What a formula has to be given before it has a value. Each band gives only some of these.
-pub table Need | phrase: Str {
-  tide         | "a single tide"
-  day          | "a single day"
-  month        | "a single month"
-  column       | "the column"
-  page         | "the page"
-  footnotes    | "a single tide's footnotes"
-  carrying     | "whether a month's heading was carried"
-  elsewhere    | "tides that may be on other pages"
-  wider_test   | "a test of a month, the booklet or a neighboring tide alone"
+pub table Need | extent: Extent | phrase: Str {
+  tide         | :tide          | "a single tide"
+  day          | :day           | "a single day"
+  month        | :month         | "a single month"
+  column       | :spot          | "the column"
+  page         | :spot          | "the page"
+  footnotes    | :tide          | "a single tide's footnotes"
+  carrying     | :spot          | "whether a month's heading was carried"
 }
 
 pub table Field | yields: Type | need: Need {
@@ -99,9 +102,6 @@ pub table Group | need: Need? {
   booklet       | none
 }
 
-// Says that the group may have tides on other pages than the one that a tide of it is on.
-fn Group.is_wider(self) -> Bool { self is :month | :booklet }
-
 pub type Summary =
   | count
   | any
@@ -130,12 +130,10 @@ pub data Total {
   separator: Text,  // for `list`
 }
 
+pub fn Total.name(self) -> Text { "{@group.name}.{@summary.name}" }
+
 // Which of a tide's two neighbors in the booklet is meant.
 pub type Side = previous | next
-
-// The widest run of tides for which a formula has one value. One that depends on a page, a column
-// or a carried heading has it for just one spot. These go from narrow to wide.
-pub type Extent = spot | tide | day | month | booklet
 
 // A `let`'s formula. Its values are kept by `id`, so that its uses don't each work it out again.
 pub data Definition { id: Int, extent: Extent, formula: Formula }
@@ -156,22 +154,17 @@ pub type Node =
 // Each need is kept with the name that brought it in, for messages.
 pub type Needs = Map<Need, Text>
 
-// What a formula's value is about. `height` and `height - month.mean(height)` are a tide's own, and
-// `month.mean(height) + 1` and `next(height)` are wider. A test that's wider says nothing of the
-// tide itself. A constant is neither, and nor is `year`, which is the same for all of a month's
-// tides.
-type Topic = neither | own | wider
-
 pub type Formula {
   pub readonly node: Frozen<Node>,  // Each use of a `let` shares its node.
   pub readonly yields: Type,
   pub readonly needs: Needs = Map(),
-  topic: Topic = :neither,
+  pub readonly reach: Reach,
   depth: Int = 0,
 }
 
-fn leaf(take value: Value, yields: Type) -> Formula {
-  Formula { node: Frozen.of(:constant(value)), yields }
+fn leaf(take node: Node, yields: Type) -> Formula {
+  reach = Reach(node, yields, [])
+  Formula { node: Frozen.of(node), yields, reach }
 }
 
 // Builds a formula that needs all that its parts do.
@@ -183,33 +176,8 @@ fn branch(take node: Node, yields: Type, parts: [Formula]) -> Formula {
   }
 
   if depth > max_nesting { fail too_deep() }
-  topic = topic_of(node, parts)
-  if yields == :truth and topic == :wider and needs.get(:elsewhere) is some(name) {
-    _ = needs.get_or_insert(:wider_test, name)
-  }
-
-  // A test of a tide or a day hands on no wider value, only whether that tide or day passed.
-  if yields == :truth and (needs.has(:tide) or needs.has(:day)) {
-    needs.retain((need, _) => need != :elsewhere)
-  }
-
-  Formula { node: Frozen.of(node), yields, needs, topic, depth }
-}
-
-fn topic_of(node: Node, parts: [Formula]) -> Topic {
-  has_wider = parts.any(part => part.topic == :wider)
-  match node {
-    :total(total) => if total.group.is_wider() or total.subject.topic == :wider {
-      :wider
-    } else {
-      :own
-    }
-    :neighbor(..) => :wider
-    // These may hand on a wider value as it is, whatever their other parts are about.
-    :choice(..) | :binary(:otherwise, _, _) if has_wider => :wider
-    _ if parts.any(part => part.topic == :own) => :own
-    else => if has_wider { :wider } else { :neither }
-  }
+  reach = Reach(node, yields, parts)
+  Formula { node: Frozen.of(node), yields, needs, reach, depth }
 }
 
 pub fn too_deep() -> Problem { Problem { message: "this is nested too deeply" } }
@@ -217,25 +185,18 @@ pub fn too_deep() -> Problem { Problem { message: "this is nested too deeply" } 
 // Returns a formula with the same value and depth, which messages will know by this name.
 pub fn Formula.called(self, name: Str, id: Int) -> Formula {
   needs = Map.of(@needs.keys(), need => (need, Text(name)))
+  reach = @reach.known_as(name)
 
   // A lone value has no work to save. Nor has another `let`'s name, and a chain of those has no
   // limit that would keep it inside the stack.
-  if @depth == 0 or @node is :defined(_) { return Formula { ..self, needs } }
+  if @depth == 0 or @node is :defined(_) { return Formula { ..self, needs, reach } }
 
   definition = Definition { id, extent: @extent(), formula: self }
-  Formula { ..self, node: Frozen.of(:defined(definition)), needs }
+  Formula { ..self, node: Frozen.of(:defined(definition)), needs, reach }
 }
 
 fn Formula.extent(self) -> Extent {
-  @needs.keys().map(extent_of).min_by(extent => Int(extent)) else :booklet
-}
-
-table extent_of(need: Need) -> Extent {
-  :column or :page or :carrying => :spot
-  :tide or :footnotes           => :tide
-  :day                          => :day
-  :month                        => :month
-  :elsewhere or :wider_test     => :booklet
+  @needs.keys().map(need => need.extent).min_by(extent => Int(extent)) else :booklet
 }
 
 pub fn Formula.must_be(self, wanted: Type, user: Str) {
@@ -247,7 +208,7 @@ pub fn Formula.must_be(self, wanted: Type, user: Str) {
 // Checks that the formula has a value for any tide, with no knowledge of the bands or the pages.
 pub fn Formula.must_follow_from_tide(self, position: Str) {
   for need, cause in @needs {
-    if need is not :tide | :day | :month | :elsewhere | :wider_test {
+    if need is not :tide | :day | :month {
       fail Problem { message: "`{cause}` depends on {need.phrase}, so it can't be {position}" }
     }
   }
@@ -259,22 +220,21 @@ fn Formula.must_match(self, other: Formula, user: Str) {
   }
 }
 
-pub fn of_number(value: Number) -> Formula { leaf(:number(value), :number) }
-pub fn always() -> Formula { leaf(:truth(true), :truth) }
-pub fn of_text(value: Str) -> Formula { leaf(:text(value), :text) }
+pub fn of_number(value: Number) -> Formula { leaf(:constant(:number(value)), :number) }
+pub fn always() -> Formula { leaf(:constant(:truth(true)), :truth) }
+pub fn of_text(value: Str) -> Formula { leaf(:constant(:text(value)), :text) }
 
 pub fn of_field(field: Field) -> Formula {
   var needs: Needs = Map()
   needs[field.need] = field.name
-  topic: Topic = if field.need == :month { :neither } else { :own }
-  Formula { node: Frozen.of(:field(field)), yields: field.yields, needs, topic }
+  Formula { ..leaf(:field(field), field.yields), needs }
 }
 
 // `column` is a position among the predictions' extra columns.
 pub fn of_extra(column: Size, name: Str) -> Formula {
   var needs: Needs = Map()
   needs[:tide] = "tide.{name}"
-  Formula { node: Frozen.of(:extra(column)), yields: :text, needs, topic: :own }
+  Formula { ..leaf(:extra(column), :text), needs }
 }
 
 pub fn negation(operand: Formula) -> Formula {
@@ -303,7 +263,7 @@ fn Formula.must_be_number_or_text(self, user: Str) {
 
 pub fn choice(condition: Formula, when_true: Formula, when_false: Formula?) -> Formula {
   condition.must_be(:truth, "if")
-  other = when_false else leaf(:nothing, when_true.yields)
+  other = when_false else leaf(:constant(:nothing), when_true.yields)
   when_true.must_match(other, "if")
   branch(:choice(condition, when_true, other), when_true.yields, [condition, when_true, other])
 }
@@ -327,21 +287,16 @@ pub fn formatted(value: Formula, format: Format) -> Formula {
 // Each part is a text constant or is formatted.
 pub fn joined(parts: [Formula]) -> Formula { branch(:joined(parts), :text, parts) }
 
-// The neighbor may be on another page, so a page's bands can use it only as they can a month's
-// total: `page.any(height > next(height))` is about their own tides, and `page.last(next(time))`
-// and `page.any(next(low))` aren't.
 pub fn of_neighbor(side: Side, subject: Formula) -> Formula {
   subject.must_follow_from_tide("inside `{side.name}`")
 
   var needs: Needs = Map()
   needs[:tide] = side.name
-  needs[:elsewhere] = side.name
-  if subject.yields == :truth or subject.needs.has(:wider_test) { needs[:wider_test] = side.name }
   Formula { ..branch(:neighbor(side, subject), subject.yields, [subject]), needs }
 }
 
 pub fn of_total(total: Total) -> Formula {
-  name = "{total.group.name}.{total.summary.name}"
+  name = total.name()
   total.filter.must_be(:truth, "where")
   yields = total_type(total.summary, total.subject, name)
   inner = branch(:total(total), yields, [total.subject, total.filter])
@@ -349,26 +304,7 @@ pub fn of_total(total: Total) -> Formula {
 
   var needs: Needs = Map()
   if total.group.need is some(need) { needs[need] = name }
-  if reaches_elsewhere(total) { needs[:elsewhere] = name }
-  if tests_wider(total, yields) { needs[:wider_test] = name }
   Formula { ..inner, needs }
-}
-
-// A page's bands may test its tides against their month, as in
-// `page.any(height == month.max(height))`, but can't bring in a value of the month's, as
-// `page.first(month.max(height))` would.
-fn reaches_elsewhere(total: Total) -> Bool {
-  total.group.is_wider() or (total.subject.yields != :truth and total.subject.needs.has(:elsewhere))
-}
-
-// Nor can they test the month alone, as `page.any(month.max(height) > 5)` would. Inside a month's
-// or the booklet's total that's fine, since it only makes a value for a tide to be compared with.
-fn tests_wider(total: Total, yields: Type) -> Bool {
-  if total.group.is_wider() {
-    yields == :truth
-  } else {
-    total.subject.needs.has(:wider_test) or total.filter.needs.has(:wider_test)
-  }
 }
 
 fn total_type(summary: Summary, subject: Formula, name: Str) -> Type {

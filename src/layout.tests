@@ -115,6 +115,9 @@ test "a page's bands can't describe tides that are on other pages" {
       "page.max(height - previous(height))",
       "`page.max` depends on tides that may be on other pages",
     ),
+    ("day.max(next(height))", "`day.max` depends on a single day"),
+    ("day.count(next(low))", "`day.count` depends on a single day"),
+    ("column.max(next(height))", "`column.max` depends on the column"),
     ("date", "`date` depends on a single day"),
     ("column.count()", "`column.count` depends on the column"),
   )
