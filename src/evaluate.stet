@@ -1,14 +1,16 @@
 // Works out a formula's value at one spot in the booklet.
 import time
 import ./band { Footnote }
-import ./formula { Definition, Field, Formula, Group, Operator, Side, Total, Value }
+import ./formula { Definition, Field, Formula, Group, Side, Total }
 import ./mistake { Problem }
 import ./number { Number, too_large }
+import ./operator { Operator }
 import ./paging { Place }
 import ./predictions { Tide }
 import ./span { Span }
 import ./timetable { Timetable }
 import ./typeset { Format }
+import ./value { Value, is_below, whole }
 
 const weekday_names: [Str; 7] = [
   "Monday", "Tuesday", "Wednesday", "Thursday", "Friday", "Saturday", "Sunday",
@@ -80,9 +82,9 @@ pub fn Evaluator.value(edit self, formula: Formula, spot: Spot) -> Value {
     }
     :formatted(operand, format) => {
       value = @value(operand, spot)
-      formatted(value, format) catch problem {
+      value.formatted(format) catch problem {
         if @pass == :printing { fail problem }
-        @excusing(() => formatted(value, Format { ..format, width: none }))
+        @excusing(() => value.formatted(Format { ..format, width: none }))
       }
     }
     :joined(parts) => :text(parts.map(part => @value(part, spot).plain_text()).join(""))
@@ -124,15 +126,6 @@ fn Evaluator.excusing(self, work: fn() -> Value fails Problem) -> Value {
     if @pass == :printing { fail problem }
     :nothing
   }
-}
-
-fn formatted(value: Value, format: Format) -> Value {
-  :text(match value {
-    :number(number) => format.set_number(number)
-    :text(text) => format.set_text(text)
-    :nothing => format.set_nothing()
-    :truth(_) => panic("the formula's check lets no test be printed")
-  })
 }
 
 fn Evaluator.field(edit self, field: Field, spot: Spot) -> Value {
@@ -187,8 +180,6 @@ spec fn goes_on(timetable: Timetable, day: Int) -> Bool {
   timetable.tides[first].date.year_month() == timetable.tides[first - 1].date.year_month()
 }
 
-fn whole(number: Int) -> Value { :number(Number(number)) }
-
 fn Evaluator.binary(
   edit self,
   operator: Operator,
@@ -207,47 +198,12 @@ fn Evaluator.binary(
       a = @value(left, spot)
       b = @value(right, spot)
       if operator.family == :arithmetic {
-        @excusing(() => calculate(operator, a, b))
+        @excusing(() => operator.calculate(a, b))
       } else {
-        :truth(compare(operator, a, b))
+        :truth(operator.compare(a, b))
       }
     }
   }
-}
-
-fn compare(operator: Operator, a: Value, b: Value) -> Bool {
-  if a is :nothing or b is :nothing { return false }
-  match operator {
-    :equal => a == b
-    :unequal => a != b
-    :below => is_below(a, b)
-    :above => is_below(b, a)
-    :at_most => not is_below(b, a)
-    :at_least => not is_below(a, b)
-    else => panic("only a comparison comes here")
-  }
-}
-
-fn is_below(a: Value, b: Value) -> Bool {
-  if a is :text(x) and b is :text(y) { x < y } else { a.as_number() < b.as_number() }
-}
-
-fn calculate(operator: Operator, left: Value, right: Value) -> Value {
-  if left is :nothing or right is :nothing { return :nothing }
-  a = left.as_number()
-  b = right.as_number()
-  if b == 0 and operator is :over | :remainder { return :nothing }
-
-  answer: Number? = match operator {
-    :plus => a.checked_add(b)
-    :minus => a.checked_sub(b)
-    :times => a.mul(b, :half_up)
-    :over => Number.from_ratio(a.units, b.units, :half_up)
-    :remainder => Number.units(Int(i128(a.units) % b.units))
-    else => panic("only arithmetic comes here")
-  }
-
-  :number(answer else fail too_large())
 }
 
 // Takes and returns a tide's position. It's none beyond either end of the booklet.

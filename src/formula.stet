@@ -2,35 +2,13 @@
 // check its types, so that a wrong one is refused even if these predictions never reach it.
 import ./mistake { Problem }
 import ./number { Number }
+import ./operator { Operator }
 import ./reach { Reach }
 import ./typeset { Format }
+import ./value { Type, Value }
 
 // This keeps the code that walks a formula well inside the stack.
 pub const max_nesting = 500
-
-pub table Type | phrase: Str {
-  number       | "a number"
-  text         | "text"
-  truth        | "a test"
-}
-
-// A value of any type may be nothing, as the lowest low water is on a day that has none.
-pub type Value = number(Number) | text(Text) | truth(Bool) | nothing
-
-pub fn Value.as_number(self) -> Number {
-  :number(number) = self else panic("the formula's types were checked")
-  number
-}
-
-// Returns the value as it's printed when no format is given.
-pub fn Value.plain_text(self) -> Text {
-  match self {
-    :number(number) => number.plain_text()
-    :text(text) => text
-    :nothing => ""
-    :truth(_) => panic("the formula's check lets no test be printed")
-  }
-}
 
 // The widest run of tides for which a formula has one value. One that depends on a page, a column
 // or a carried heading has it for just one spot. These go from narrow to wide.
@@ -72,26 +50,6 @@ pub table Field | yields: Type | need: Need {
 
 // Layouts had these names for their own use before they were fields, and may still take them.
 pub fn Field.may_be_hidden(self) -> Bool { self is :clock | :offset }
-
-pub type Family = fallback | logic | equality | order | arithmetic
-
-// A higher level binds more tightly. A symbol comes before any shorter one that it begins with.
-pub table Operator | symbol: Str | level: Int | family: Family {
-  otherwise        | "otherwise" | 1          | :fallback
-  either           | "or"        | 2          | :logic
-  both             | "and"       | 3          | :logic
-  equal            | "=="        | 4          | :equality
-  unequal          | "!="        | 4          | :equality
-  at_most          | "<="        | 4          | :order
-  at_least         | ">="        | 4          | :order
-  below            | "<"         | 4          | :order
-  above            | ">"         | 4          | :order
-  plus             | "+"         | 5          | :arithmetic
-  minus            | "-"         | 5          | :arithmetic
-  times            | "*"         | 6          | :arithmetic
-  over             | "/"         | 6          | :arithmetic
-  remainder        | "%"         | 6          | :arithmetic
-}
 
 // The tides that a total covers.
 pub table Group | need: Need? {

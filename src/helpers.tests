@@ -1,10 +1,11 @@
 // Helpers that several modules' tests share. The slow models don't use them.
 import ./evaluate { Evaluator, Spot }
-import ./formula { Formula, Value }
+import ./formula { Formula }
 import ./mistake { Mistake }
 import ./parser { Parser }
 import ./predictions { Tide }
 import ./timetable { Timetable }
+import ./value { Value }
 
 // Returns the reader's message for a file named "in" that holds this text, or else "accepted".
 pub fn refusal<T>(read: fn(Str) -> T fails Mistake, text: Str) -> Text {

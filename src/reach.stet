@@ -4,8 +4,9 @@
 // still reach further, to a tide's month, to the booklet or to the tide beside it. Here such a
 // value is called wider. A page's own tides may be compared with one, as in
 // `page.any(height == month.max(height))`, and any other use of it is a leak.
-import ./formula { Formula, Need, Node, Side, Total, Type }
+import ./formula { Formula, Need, Node, Side, Total }
 import ./mistake { Problem }
+import ./value { Type }
 
 // `page.last(next(time))` leaks a value, and `page.any(month.max(height) > 5)` leaks a test.
 table LeakKind | phrase: Str {

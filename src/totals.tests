@@ -1,9 +1,10 @@
 // Tries totals on generated tides, for some of which the subject is nothing.
 import ./evaluate { Spot }
-import ./formula { Summary, Value }
+import ./formula { Summary }
 import ./helpers { evaluated }
 import ./predictions
 import ./timetable { Timetable }
+import ./value { Value }
 
 // With so few levels, there are many ties.
 type Level = Int where -1 <= it <= 1
