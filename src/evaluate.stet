@@ -3,14 +3,15 @@ import time
 import ./band { Footnote }
 import ./formula { Definition, Field, Formula, Group, Side, Total }
 import ./mistake { Problem }
-import ./number { Number, too_large }
+import ./number { Number }
 import ./operator { Operator }
 import ./paging { Place }
 import ./predictions { Tide }
 import ./span { Span }
+import ./summary { Reading }
 import ./timetable { Timetable }
 import ./typeset { Format }
-import ./value { Value, is_below, whole }
+import ./value { Value, whole }
 
 const weekday_names: [Str; 7] = [
   "Monday", "Tuesday", "Wednesday", "Thursday", "Friday", "Saturday", "Sunday",
@@ -254,9 +255,6 @@ spec fn is_group(tides: Span, group: Group, spot: Spot, timetable: Timetable) ->
   }
 }
 
-// What a total's subject is for one tide.
-data Reading { height: Number, value: Value }
-
 fn Evaluator.total(edit self, total: Total, tides: Span) -> Value {
   if @latest.get(total.id) is some(known) and known.tides == tides { return known.value }
 
@@ -264,52 +262,11 @@ fn Evaluator.total(edit self, total: Total, tides: Span) -> Value {
   for tide in tides.start..tides.end {
     if not @holds(total.filter, Spot { tide }) { continue }
     value = @value(total.subject, Spot { tide })
-    if value is :nothing and not total.summary.chooses_a_tide() { continue }
+    if total.summary.leaves_out(value) { continue }
     readings.push(Reading { height: @timetable.tides[tide].height, value })
   }
 
-  summary = @excusing(() => summarize(total, readings))
+  summary = @excusing(() => total.summary.summarize(readings, total.separator))
   @latest[total.id] = KnownTotal { tides, value: summary }
   summary
-}
-
-fn summarize(total: Total, readings: [Reading]) -> Value {
-  if readings.is_empty() and total.summary is not :count | :any | :every | :sum { return :nothing }
-
-  match total.summary {
-    :count => whole(readings.count(reading => reading.value is :truth(true)))
-    :any => :truth(readings.any(reading => reading.value is :truth(true)))
-    :every => :truth(readings.all(reading => reading.value is :truth(true)))
-    :sum => :number(sum_of(readings))
-    :mean => :number(sum_of(readings).div(readings.size, :half_up))
-    :min => best(readings, (a, b) => is_below(a.value, b.value))
-    :max => best(readings, (a, b) => is_below(b.value, a.value))
-    :first => readings[0].value
-    :last => readings[readings.size - 1].value
-    :highest => best(readings, (a, b) => a.height > b.height)
-    :lowest => best(readings, (a, b) => a.height < b.height)
-    :list => {
-      different = Set.of(readings.map(reading => reading.value.plain_text()))
-      :text(different.keys().join(total.separator))
-    }
-  }
-}
-
-fn sum_of(readings: [Reading]) -> Number {
-  var sum: Number = 0
-  for reading in readings {
-    sum = sum.checked_add(reading.value.as_number()) else fail too_large()
-  }
-
-  sum
-}
-
-// The earliest wins a tie.
-fn best(readings: [Reading], beats: fn(Reading, Reading) -> Bool) -> Value {
-  var winner = 0
-  for at, reading in readings {
-    if beats(reading, readings[winner]) { winner = at }
-  }
-
-  readings[winner].value
 }

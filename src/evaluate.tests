@@ -1,6 +1,6 @@
-import ./formula { Summary }
 import ./helpers { evaluated, parsed, tides_from }
 import ./predictions
+import ./summary { Summary }
 
 const sample = """
   date,time,kind,height

@@ -4,6 +4,7 @@ import ./mistake { Problem }
 import ./number { Number }
 import ./operator { Operator }
 import ./reach { Reach }
+import ./summary { Summary }
 import ./typeset { Format }
 import ./value { Type, Value }
 
@@ -59,23 +60,6 @@ pub table Group | need: Need? {
   page          | :page
   booklet       | none
 }
-
-pub type Summary =
-  | count
-  | any
-  | every
-  | sum
-  | mean
-  | min
-  | max
-  | first
-  | last
-  | highest
-  | lowest
-  | list
-
-// These give their subject for one tide, which is chosen whatever that subject is.
-pub fn Summary.chooses_a_tide(self) -> Bool { self is :first | :last | :highest | :lowest }
 
 // A total such as `month.max(height where low)`. Its parts are worked out for each of the group's
 // tides, and may depend on nothing else, so its value can be kept by `id` and the group's span.
@@ -256,26 +240,18 @@ pub fn of_neighbor(side: Side, subject: Formula) -> Formula {
 pub fn of_total(total: Total) -> Formula {
   name = total.name()
   total.filter.must_be(:truth, "where")
-  yields = total_type(total.summary, total.subject, name)
+  match total.summary.takes {
+    :truth => total.subject.must_be(:truth, name)
+    :number => total.subject.must_be(:number, name)
+    :number_or_text => total.subject.must_be_number_or_text(name)
+    :anything => {}
+  }
+
+  yields = total.summary.gives else total.subject.yields
   inner = branch(:total(total), yields, [total.subject, total.filter])
   inner.must_follow_from_tide("inside `{name}`")
 
   var needs: Needs = Map()
   if total.group.need is some(need) { needs[need] = name }
   Formula { ..inner, needs }
-}
-
-fn total_type(summary: Summary, subject: Formula, name: Str) -> Type {
-  match summary {
-    :count | :any | :every => subject.must_be(:truth, name)
-    :sum | :mean => subject.must_be(:number, name)
-    :min | :max | :list => subject.must_be_number_or_text(name)
-    :first | :last | :highest | :lowest => {}
-  }
-
-  match summary {
-    :count => :number
-    :list => :text
-    else => subject.yields
-  }
 }

@@ -1,7 +1,8 @@
 import ./evaluate { Spot }
-import ./formula { Field, Summary }
+import ./formula { Field }
 import ./harbor_file
 import ./helpers { evaluated, refusal, tides_from }
+import ./summary { Summary }
 import ./timetable { Timetable }
 
 // The lines come first, so that their numbers start from 1.

@@ -2,10 +2,11 @@
 part template
 
 import scan
-import ./formula { Field, Formula, Group, Side, Summary, Total }
+import ./formula { Field, Formula, Group, Side, Total }
 import ./mistake { Problem }
 import ./number { Number, digit_limits }
 import ./operator { Operator }
+import ./summary { Summary }
 import ./typeset { Align, Fill, Format, Measure, max_measure }
 
 const name_bytes = ascii_set_where(c => c is 'a'..='z' | 'A'..='Z' | '0'..='9' | '_')

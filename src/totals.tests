@@ -1,8 +1,8 @@
 // Tries totals on generated tides, for some of which the subject is nothing.
 import ./evaluate { Spot }
-import ./formula { Summary }
 import ./helpers { evaluated }
 import ./predictions
+import ./summary { Summary }
 import ./timetable { Timetable }
 import ./value { Value }
 
