@@ -1,4 +1,6 @@
+import ./formula { Field, Group }
 import ./helpers { evaluated, parsed, tides_from }
+import ./paging { Place }
 import ./predictions
 import ./summary { Summary }
 

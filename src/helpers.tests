@@ -1,9 +1,10 @@
 // Helpers that several modules' tests share. The slow models don't use them.
-import ./evaluate { Evaluator, Spot }
+import ./evaluate { Evaluator }
 import ./formula { Formula }
 import ./mistake { Mistake }
 import ./parser { Parser }
 import ./predictions { Tide }
+import ./spot { Spot }
 import ./timetable { Timetable }
 import ./value { Value }
 

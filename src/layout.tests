@@ -1,7 +1,7 @@
-import ./evaluate { Spot }
 import ./formula { Field }
 import ./harbor_file
 import ./helpers { evaluated, refusal, tides_from }
+import ./spot { Spot }
 import ./summary { Summary }
 import ./timetable { Timetable }
 

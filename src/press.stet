@@ -1,13 +1,14 @@
 // Runs a layout's bands over the tides, and gives the lines of a day, a column or a page.
 import ./band { Band, Footnote, Scope, Step }
 import ./block { Block }
-import ./evaluate { Evaluator, Pass, Spot }
+import ./evaluate { Evaluator, Pass }
 import ./formula { Formula }
 import ./layout { Layout }
 import ./mistake { Mistake, Problem }
 import ./paging { Column, Frame, Page, Place, days_in }
 import ./parser { Template }
 import ./span { Span }
+import ./spot { Spot }
 import ./timetable { Timetable }
 import ./typeset { is_as_wide, is_line_of }
 

@@ -1,7 +1,7 @@
 // Tries totals on generated tides, for some of which the subject is nothing.
-import ./evaluate { Spot }
 import ./helpers { evaluated }
 import ./predictions
+import ./spot { Spot }
 import ./summary { Summary }
 import ./timetable { Timetable }
 import ./value { Value }
