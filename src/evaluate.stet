@@ -10,6 +10,7 @@ import ./summary { Reading }
 import ./timetable { Timetable }
 import ./typeset { Format }
 import ./value { Value }
+import ./kept
 
 // Measuring runs the same code as printing, so that the two agree, but only the number of lines
 // counts. The page may only be a try, so no formula fails: what's too wide is measured as it
@@ -27,13 +28,10 @@ pub type Evaluator {
   timetable: read Timetable,
   footnotes: [Footnote],
   pub readonly pass: Pass,
-  latest: Map<Int, KnownTotal> = Map(),
-  lets_by_tide: Map<Int, List<Value?>> = Map(),
-  lets_at_spot: Map<Int, KnownLet> = Map(),
+  totals: kept.LatestValues<Span> = kept.LatestValues(),
+  spot_lets: kept.LatestValues<Spot> = kept.LatestValues(),
+  other_lets: kept.ValuesByTide = kept.ValuesByTide(),
 }
-
-data KnownTotal { tides: Span, value: Value }
-data KnownLet { spot: Spot, value: Value }
 
 pub fn Evaluator.new(
   timetable: Timetable,
@@ -75,37 +73,8 @@ pub fn Evaluator.value(edit self, formula: Formula, spot: Spot) -> Value {
       }
     }
     :joined(parts) => :text(parts.map(part => @value(part, spot).plain_text()).join(""))
-    :defined(definition) => match definition.extent {
-      :spot => @let_at_spot(definition, spot)
-      :tide => @let_for_tide(definition, spot.tide)
-      // A group's tides share its first tide's value, which may be a long list.
-      :day => @let_for_tide(definition, @timetable.day_of(spot.tide).start)
-      :month => @let_for_tide(definition, @timetable.month_of(spot.tide).start)
-      :booklet => @let_for_tide(definition, 0)
-    }
+    :defined(definition) => @let_value(definition, spot)
   }
-}
-
-fn Evaluator.let_for_tide(edit self, definition: Definition, tide: Size) -> Value {
-  if @lets_by_tide.get(definition.id) is some(values)
-      and tide < values.size
-      and values[tide] is some(known) {
-    return known
-  }
-
-  value = @value(definition.formula, Spot { tide })
-  edit kept = @lets_by_tide.get_or_insert(definition.id, [])
-  kept.grow_to(tide + 1, none)
-  kept[tide] = value
-  value
-}
-
-fn Evaluator.let_at_spot(edit self, definition: Definition, spot: Spot) -> Value {
-  if @lets_at_spot.get(definition.id) is some(known) and known.spot == spot { return known.value }
-
-  value = @value(definition.formula, spot)
-  @lets_at_spot[definition.id] = KnownLet { spot, value }
-  value
 }
 
 fn Evaluator.excusing(self, work: fn() -> Value fails Problem) -> Value {
@@ -152,7 +121,7 @@ fn Evaluator.binary(
 }
 
 fn Evaluator.total(edit self, total: Total, tides: Span) -> Value {
-  if @latest.get(total.id) is some(known) and known.tides == tides { return known.value }
+  if @totals.get(total.id, tides) is some(known) { return known }
 
   var readings = List<Reading>()
   for tide in tides.start..tides.end {
@@ -163,6 +132,34 @@ fn Evaluator.total(edit self, total: Total, tides: Span) -> Value {
   }
 
   summary = @excusing(() => total.summary.summarize(readings, total.separator))
-  @latest[total.id] = KnownTotal { tides, value: summary }
+  @totals.keep(total.id, tides, summary)
   summary
+}
+
+fn Evaluator.let_value(edit self, definition: Definition, spot: Spot) -> Value {
+  match definition.extent {
+    :spot => @let_at_spot(definition, spot)
+    :tide => @let_for_extent(definition, spot.tide)
+    :day => @let_for_extent(definition, @timetable.day_of(spot.tide).start)
+    :month => @let_for_extent(definition, @timetable.month_of(spot.tide).start)
+    :booklet => @let_for_extent(definition, 0)
+  }
+}
+
+fn Evaluator.let_at_spot(edit self, definition: Definition, spot: Spot) -> Value {
+  if @spot_lets.get(definition.id, spot) is some(known) { return known }
+
+  value = @value(definition.formula, spot)
+  @spot_lets.keep(definition.id, spot, value)
+  value
+}
+
+// All the tides of a day, a month or the booklet share the first one's value, which may be a long
+// list.
+fn Evaluator.let_for_extent(edit self, definition: Definition, first_tide: Size) -> Value {
+  if @other_lets.get(definition.id, first_tide) is some(known) { return known }
+
+  value = @value(definition.formula, Spot { tide: first_tide })
+  @other_lets.keep(definition.id, first_tide, value)
+  value
 }
