@@ -65,23 +65,25 @@ pub fn Evaluator.value(edit self, formula: Formula, spot: Spot) -> Value {
     } else {
       :nothing
     }
-    :formatted(operand, format) => {
-      value = @value(operand, spot)
-      value.formatted(format) catch problem {
-        if @pass == :printing { fail problem }
-        @excusing(() => value.formatted(Format { ..format, width: none }))
-      }
-    }
+    :formatted(operand, format) => @formatted(operand, format, spot)
     :joined(parts) => :text(parts.map(part => @value(part, spot).plain_text()).join(""))
     :defined(definition) => @let_value(definition, spot)
   }
 }
 
-fn Evaluator.excusing(self, work: fn() -> Value fails Problem) -> Value {
+// Work that fails is a mistake when printing, and gives none when measuring.
+fn Evaluator.excusing(self, work: fn() -> Value fails Problem) -> Value? {
   work() catch problem {
     if @pass == :printing { fail problem }
-    :nothing
+    return none
   }
+}
+
+fn Evaluator.formatted(edit self, operand: Formula, format: Format, spot: Spot) -> Value {
+  value = @value(operand, spot)
+  @excusing(() => value.formatted(format))
+    else @excusing(() => value.formatted(Format { ..format, width: none }))
+    else :nothing
 }
 
 fn Evaluator.marks(edit self, spot: Spot) -> Value {
@@ -112,7 +114,7 @@ fn Evaluator.binary(
       a = @value(left, spot)
       b = @value(right, spot)
       if operator.family == :arithmetic {
-        @excusing(() => operator.calculate(a, b))
+        @excusing(() => operator.calculate(a, b)) else :nothing
       } else {
         :truth(operator.compare(a, b))
       }
@@ -131,7 +133,7 @@ fn Evaluator.total(edit self, total: Total, tides: Span) -> Value {
     readings.push(Reading { height: @timetable.tides[tide].height, value })
   }
 
-  summary = @excusing(() => total.summary.summarize(readings, total.separator))
+  summary = @excusing(() => total.summary.summarize(readings, total.separator)) else :nothing
   @totals.keep(total.id, tides, summary)
   summary
 }
