@@ -141,7 +141,7 @@ test "a `let` that was kept for another try at the same tide isn't used" (
   timetable = Timetable(predictions.read(sample).tides)
   source = `"{page.count()} {column.count()} {if continued then 1}"`
   var evaluator = Evaluator(timetable, [])
-  named = parsed(source).called("counts", id: 0)
+  named = formula.of_definition("counts", parsed(source), id: 0)
   for (page_end, column_end, is_carried) in tries {
     page = Place { number: 1, days: Span { start: 0, end: page_end + 1 } }
     column = Place { number: 1, days: Span { start: 0, end: column_end + 1 } }

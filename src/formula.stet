@@ -124,23 +124,6 @@ fn branch(take node: Node, yields: Type, parts: [Formula]) -> Formula {
 
 pub fn too_deep() -> Problem { Problem { message: "this is nested too deeply" } }
 
-// Returns a formula with the same value and depth, which messages will know by this name.
-pub fn Formula.called(self, name: Str, id: Int) -> Formula {
-  needs = Map.of(@needs.keys(), need => (need, Text(name)))
-  reach = @reach.known_as(name)
-
-  // A lone value has no work to save. Nor has another `let`'s name, and a chain of those has no
-  // limit that would keep it inside the stack.
-  if @depth == 0 or @node is :defined(_) { return Formula { ..self, needs, reach } }
-
-  definition = Definition { id, extent: @extent(), formula: self }
-  Formula { ..self, node: Frozen.of(:defined(definition)), needs, reach }
-}
-
-fn Formula.extent(self) -> Extent {
-  @needs.keys().map(need => need.extent).min_by(extent => Int(extent)) else :booklet
-}
-
 pub fn Formula.must_be(self, wanted: Type, user: Str) {
   if @yields != wanted {
     fail Problem { message: "`{user}` takes {wanted.phrase}, and not {@yields.phrase}" }
@@ -254,4 +237,29 @@ pub fn of_total(total: Total) -> Formula {
   var needs: Needs = Map()
   if total.group.need is some(need) { needs[need] = name }
   Formula { ..inner, needs }
+}
+
+// Returns what a name from a `let` or a --set stands for. It has the body's value and depth, and
+// its values are kept under `id` if that would save work.
+pub fn of_definition(name: Str, body: Formula, id: Int) -> Formula {
+  var named = body.known_as(name)
+  if body.is_worth_keeping() {
+    named.node = Frozen.of(:defined(Definition { id, extent: body.extent(), formula: body }))
+  }
+
+  named
+}
+
+// Returns the same formula, which messages will know by this name.
+fn Formula.known_as(self, name: Str) -> Formula {
+  needs = Map.of(@needs.keys(), need => (need, Text(name)))
+  Formula { ..self, needs, reach: @reach.known_as(name) }
+}
+
+// A lone value has no work to save. Nor has another `let`'s name, and a chain of those has no limit
+// that would keep it inside the stack.
+fn Formula.is_worth_keeping(self) -> Bool { @depth > 0 and @node is not :defined(_) }
+
+fn Formula.extent(self) -> Extent {
+  @needs.keys().map(need => need.extent).min_by(extent => Int(extent)) else :booklet
 }

@@ -86,7 +86,7 @@ pub fn Parser.define(edit self, name: Str, value: Formula) {
     fail Problem { message: "the name `{name}` is already taken" }
   }
 
-  @names[name] = value.called(name, id: @names.size)
+  @names[name] = formula.of_definition(name, value, id: @names.size)
 }
 
 pub fn Parser.formula(edit self) -> Formula {
