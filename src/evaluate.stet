@@ -2,6 +2,7 @@
 import ./band { Footnote }
 import ./fields { field_value }
 import ./formula { Definition, Formula, Total }
+import ./kept { LatestValues, ValuesByTide }
 import ./mistake { Problem }
 import ./operator { Operator }
 import ./span { Span }
@@ -10,7 +11,6 @@ import ./summary { Reading }
 import ./timetable { Timetable }
 import ./typeset { Format }
 import ./value { Value }
-import ./kept
 
 // Measuring runs the same code as printing, so that the two agree, but only the number of lines
 // counts. The page may only be a try, so no formula fails: what's too wide is measured as it
@@ -28,9 +28,9 @@ pub type Evaluator {
   timetable: read Timetable,
   footnotes: [Footnote],
   pub readonly pass: Pass,
-  totals: kept.LatestValues<Span> = kept.LatestValues(),
-  spot_lets: kept.LatestValues<Spot> = kept.LatestValues(),
-  other_lets: kept.ValuesByTide = kept.ValuesByTide(),
+  totals: LatestValues<Span> = LatestValues(),
+  spot_lets: LatestValues<Spot> = LatestValues(),
+  other_lets: ValuesByTide = ValuesByTide(),
 }
 
 pub fn Evaluator.new(
