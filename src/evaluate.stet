@@ -71,19 +71,17 @@ pub fn Evaluator.value(edit self, formula: Formula, spot: Spot) -> Value {
   }
 }
 
-// Work that fails is a mistake when printing, and gives none when measuring.
-fn Evaluator.excusing(self, work: fn() -> Value fails Problem) -> Value? {
-  work() catch problem {
-    if @pass == :printing { fail problem }
-    return none
-  }
+// Returns only when measuring, and the caller then goes on with a stand-in for the value.
+fn Evaluator.excuse(self, take problem: Problem) {
+  if @pass == :printing { fail problem }
 }
 
 fn Evaluator.formatted(edit self, operand: Formula, format: Format, spot: Spot) -> Value {
   value = @value(operand, spot)
-  @excusing(() => value.formatted(format))
-    else @excusing(() => value.formatted(Format { ..format, width: none }))
-    else :nothing
+  value.formatted(format) catch problem {
+    @excuse(problem)
+    value.formatted(Format { ..format, width: none }) catch _ { :nothing }
+  }
 }
 
 fn Evaluator.marks(edit self, spot: Spot) -> Value {
@@ -114,7 +112,10 @@ fn Evaluator.binary(
       a = @value(left, spot)
       b = @value(right, spot)
       if operator.family == :arithmetic {
-        @excusing(() => operator.calculate(a, b)) else :nothing
+        operator.calculate(a, b) catch problem {
+          @excuse(problem)
+          :nothing
+        }
       } else {
         :truth(operator.compare(a, b))
       }
@@ -133,12 +134,17 @@ fn Evaluator.total(edit self, total: Total, tides: Span) -> Value {
     readings.push(Reading { height: @timetable.tides[tide].height, value })
   }
 
-  summary = @excusing(() => total.summary.summarize(readings, total.separator)) else :nothing
+  summary = total.summary.summarize(readings, total.separator) catch problem {
+    @excuse(problem)
+    :nothing
+  }
+
   @totals.keep(total.id, tides, summary)
   summary
 }
 
-fn Evaluator.let_value(edit self, definition: Definition, spot: Spot) -> Value {
+// As a call of its own, this slows a long chain of `let`s by a tenth.
+inline fn Evaluator.let_value(edit self, definition: Definition, spot: Spot) -> Value {
   match definition.extent {
     :spot => @let_at_spot(definition, spot)
     :tide => @let_for_extent(definition, spot.tide)

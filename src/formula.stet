@@ -96,17 +96,19 @@ pub type Node =
 // Each need is kept with the name that brought it in, for messages.
 pub type Needs = Map<Need, Text>
 
+// Formulas are copied into one another, and for each use of a `let`, so the copies share their
+// parts.
 pub type Formula {
-  pub readonly node: Frozen<Node>,  // Each use of a `let` shares its node.
+  pub readonly node: Frozen<Node>,
   pub readonly yields: Type,
-  pub readonly needs: Needs = Map(),
-  pub readonly reach: Reach,
+  pub readonly needs: Frozen<Needs>,
+  pub readonly reach: Frozen<Reach>,
   depth: Int = 0,
 }
 
-fn leaf(take node: Node, yields: Type) -> Formula {
-  reach = Reach(node, yields, [])
-  Formula { node: Frozen.of(node), yields, reach }
+fn leaf(take node: Node, yields: Type, take needs: Needs = Map()) -> Formula {
+  reach = Frozen.of(Reach(node, yields, []))
+  Formula { node: Frozen.of(node), yields, needs: Frozen.of(needs), reach }
 }
 
 // Builds a formula that needs all that its parts do.
@@ -118,8 +120,8 @@ fn branch(take node: Node, yields: Type, parts: [Formula]) -> Formula {
   }
 
   if depth > max_nesting { fail too_deep() }
-  reach = Reach(node, yields, parts)
-  Formula { node: Frozen.of(node), yields, needs, reach, depth }
+  reach = Frozen.of(Reach(node, yields, parts))
+  Formula { node: Frozen.of(node), yields, needs: Frozen.of(needs), reach, depth }
 }
 
 pub fn too_deep() -> Problem { Problem { message: "this is nested too deeply" } }
@@ -152,14 +154,14 @@ pub fn of_text(value: Str) -> Formula { leaf(:constant(:text(value)), :text) }
 pub fn of_field(field: Field) -> Formula {
   var needs: Needs = Map()
   needs[field.need] = field.name
-  Formula { ..leaf(:field(field), field.yields), needs }
+  leaf(:field(field), field.yields, needs)
 }
 
 // `column` is a position among the predictions' extra columns.
 pub fn of_extra(column: Size, name: Str) -> Formula {
   var needs: Needs = Map()
   needs[:tide] = "tide.{name}"
-  Formula { ..leaf(:extra(column), :text), needs }
+  leaf(:extra(column), :text, needs)
 }
 
 pub fn negation(operand: Formula) -> Formula {
@@ -217,7 +219,7 @@ pub fn of_neighbor(side: Side, subject: Formula) -> Formula {
 
   var needs: Needs = Map()
   needs[:tide] = side.name
-  Formula { ..branch(:neighbor(side, subject), subject.yields, [subject]), needs }
+  Formula { ..branch(:neighbor(side, subject), subject.yields, [subject]), needs: Frozen.of(needs) }
 }
 
 pub fn of_total(total: Total) -> Formula {
@@ -236,7 +238,7 @@ pub fn of_total(total: Total) -> Formula {
 
   var needs: Needs = Map()
   if total.group.need is some(need) { needs[need] = name }
-  Formula { ..inner, needs }
+  Formula { ..inner, needs: Frozen.of(needs) }
 }
 
 // Returns what a name from a `let` or a --set stands for. It has the body's value and depth, and
@@ -253,7 +255,7 @@ pub fn of_definition(name: Str, body: Formula, id: Int) -> Formula {
 // Returns the same formula, which messages will know by this name.
 fn Formula.known_as(self, name: Str) -> Formula {
   needs = Map.of(@needs.keys(), need => (need, Text(name)))
-  Formula { ..self, needs, reach: @reach.known_as(name) }
+  Formula { ..self, needs: Frozen.of(needs), reach: Frozen.of(@reach.known_as(name)) }
 }
 
 // A lone value has no work to save. Nor has another `let`'s name, and a chain of those has no limit

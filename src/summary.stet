@@ -46,7 +46,7 @@ pub fn Summary.summarize(self, readings: [Reading], separator: Str) -> Value {
     :highest => best(readings, (a, b) => a.height > b.height)
     :lowest => best(readings, (a, b) => a.height < b.height)
     :list => {
-      different = Set.of(readings.map(reading => reading.value.plain_text()))
+      different = Set.of(readings.map(reading => (copy reading.value).plain_text()))
       :text(different.keys().join(separator))
     }
   }

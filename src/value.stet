@@ -19,8 +19,8 @@ pub fn Value.as_number(self) -> Number {
 }
 
 // Returns the value as it's printed when no format is given.
-pub fn Value.plain_text(self) -> Text {
-  match self {
+pub fn Value.plain_text(take self) -> Text {
+  match take self {
     :number(number) => number.plain_text()
     :text(text) => text
     :nothing => ""
