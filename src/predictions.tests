@@ -51,6 +51,18 @@ test "other mistakes are refused with their line" {
   expect refusal(read, "") == "in: the first row doesn't name a `date` column"
 }
 
+// README.md gives these two as limits.
+test "a height that a decimal comma or the file's end cuts short is accepted" {
+  spilled = read("date,time,kind,height,{each("moon", "")}\n2027-01-30,04:05,high,4,2\n")
+  expect spilled.tides[0].height == 4
+  expect read("date,time,kind,height\n2027-01-30,04:05,high,{each("4.", "4")}").tides[0].height == 4
+}
+
+test "two unnamed columns are refused just if their names are the same run of spaces" {
+  expect refusal(read, "date,time,kind,height, , \n") == "in:1: two columns have the same name"
+  expect refusal(read, "date,time,kind,height{each(",,", ",, ", ", ,  ")}\n") == "accepted"
+}
+
 // A cell as it's written, and as it's read. One that doesn't end on its own line isn't read.
 table Note | written: Str        | meaning: Str? {
   empty    | ""                  | ""
