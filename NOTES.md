@@ -25,8 +25,7 @@
   needn't alternate. A file with no tides at all is refused.
 - The refusal of two tides at one moment gives both line numbers, and comes even if their rows agree.
 - A supplied time that has seconds is refused.
-- A column of the predictions that has no name is ignored. A layout can read only those whose names
-  are ASCII letters, digits and underscores.
+- A layout can read only the extra columns whose names are ASCII letters, digits and underscores.
 - A CR alone in a quoted cell counts as a line break, so it's refused. Apart from LF and CR, nothing
   counts as one in any file, not even U+2028 or a form feed.
 - Only a tide's new date has to be in the years 0000 to 9999, and not its date in UTC.

@@ -3,6 +3,19 @@
 set -eu
 examples=$(dirname "$0")/../examples
 
+# README.md's first booklet.
+"$PROGRAM" "$examples/first.bands" "$examples/first.csv" > first
+sed 's/ *$//' first > trimmed
+diff trimmed - <<'END'
+Tides....................30 to 31 January
+Jan         max 4.9 | Jan (cont.) max 4.9
+Sat 30 04:05  4.2   | Sun 31 05:00  4.9
+       10:30 -0.1*  |        11:20  0.3
+       16:45  4.4   |
+* Below chart datum.
+                                   Page 1
+END
+
 "$PROGRAM" "$examples/pocket.bands" "$examples/skerry.csv" --set "harbor=Skerry Haven" > pocket
 [ "$(wc -l < pocket)" -eq 160 ]
 grep -qF 'Skerry Haven                               19 January to 5 February 2027' pocket
