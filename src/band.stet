@@ -59,7 +59,17 @@ fn Band.access(self, need: Need) -> Access {
 }
 
 pub fn Band.check_printed(self, text: Formula) {
+  // A page's own bands can't use a formula that leaks, or that needs anything but that page.
+  claim if succeeds and @scope == :page {
+    not text.reach.has_leak() and every need, _ in text.needs { need == :page }
+  }
+
+  // A message names the formula's first fault.
+  if not (@scope == :page and text.reach.leaks_first()) { @check_needs(text) }
   if @scope == :page { text.reach.check_in_page_band(@title) }
+}
+
+fn Band.check_needs(self, text: Formula) {
   for need, cause in text.needs {
     if @access(need) == :denied {
       fail Problem { message: "`{cause}` depends on {need.phrase}, so it can't be in `{@title}`" }

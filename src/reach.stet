@@ -16,8 +16,8 @@ table LeakKind | phrase: Str {
 
 data Leak {
   kind: LeakKind,
-  cause: Text,                       // the name that brought it in, for messages
-  follows_other_need: Bool = false,  // something besides the page was needed before it
+  cause: Text,               // the name that brought it in, for messages
+  follows_other_need: Bool,  // something besides the page was needed before it
 }
 
 // What a formula's value is about. `height` and `height - month.mean(height)` are a tide's own, and
@@ -29,10 +29,19 @@ type Topic = neither | own | wider
 // All that the rule knows of a formula. It has the first leak of each kind, in the order they came.
 pub type Reach { topic: Topic, leaks: List<Leak> = [] }
 
-// A message names a formula's first fault. So a leak that follows another need is left for the
-// band's check of needs, which refuses that need.
+pub spec fn Reach.has_leak(self) -> Bool { @leaks.size > 0 }
+
+// Says that a leak comes before any need that a page's band can't meet.
+pub fn Reach.leaks_first(self) -> Bool {
+  claim if result { @has_leak() }
+
+  @leaks.first() is some(leak) and not leak.follows_other_need
+}
+
 pub fn Reach.check_in_page_band(self, title: Str) {
-  if @leaks.first() is some(leak) and not leak.follows_other_need {
+  claim fails == @has_leak()
+
+  if @leaks.first() is some(leak) {
     fail Problem {
       message: "`{leak.cause}` depends on {leak.kind.phrase}, so it can't be in `{title}`",
     }
